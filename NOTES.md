@@ -1,0 +1,16 @@
+# Notes
+
+## Open questions
+- **How is a field marked as signed or reordered?** SPEC.md gives no notation. A declaration follows the bits, as in `iiii 01ii; i = signed [6|3:1|5:4]`, with the brackets of the RISC-V manual.
+- **Can a third pattern resolve an overlap?** Here it can. `1x` and `x1` aren't reported if the table also has `11`, which wins over both wherever they meet. Several patterns may share that job.
+- **Are words of more than 64 bits needed?** A word is a u64 here, so a longer pattern is refused.
+- **May a table mix widths?** Here it's refused, since nothing says at which end the patterns line up, and the usual cause is a dropped letter. Pad the short ones with `x`.
+
+## Rules that must always hold
+1. If I pack values and unpack the word, I get the same values.
+2. A value that my field can't hold is refused and never cut short, and one that it can hold is accepted.
+3. Writing one field never disturbs another field or a fixed bit.
+4. A pattern wins over another only if it fixes all the same bits and more. The order of my table never picks a winner.
+5. A special case is always ranked above its general case.
+6. Every reported overlap includes a word that both patterns match.
+7. If my table reports no overlaps, every word that it matches has one winner.
