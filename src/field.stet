@@ -1,0 +1,127 @@
+// A field is a number whose bits are kept in some of a word's bits, in any order.
+
+// A field may hold any u64 or any Int, and this is the one type that has room for both.
+pub type Value = i128
+
+// Bits are numbered from the lowest, which is 0.
+internal type BitNumber = Int where 0 <= it < 64
+
+// Bits of a word that all move the same distance, so that one rotation to the right puts them where
+// they belong in the value.
+data Run { mask: u64, rotation: BitNumber }
+
+pub type Field {
+  pub readonly name: Char,
+  // The bits of a word that hold this field.
+  pub readonly mask: u64,
+  // The bits of a value that are stored.
+  pub readonly value_mask: u64,
+  // The highest bit of value_mask if the field is signed, and otherwise 0.
+  sign_bit: u64,
+  runs: List<Run>,
+}
+
+// Why a list of bit numbers can't be the order of a field's bits.
+internal type OrderError = too_few_bits | too_many_bits | repeated_bit(BitNumber)
+
+OrderError is Shown {
+  fn text(self) -> Text {
+    match self {
+      :too_few_bits => "lists fewer bits than the field has"
+      :too_many_bits => "lists more bits than the field has"
+      :repeated_bit(number) => "lists bit {number} twice"
+    }
+  }
+}
+
+// A value that its field can't hold. If it's between min and max, it needs a bit that the field
+// doesn't store, as an odd number does in a field that leaves out bit 0.
+pub data DoesNotFit { field: Char, value: Value, min: Value, max: Value }
+
+DoesNotFit is Shown {
+  fn text(self) -> Text {
+    if @min <= @value <= @max {
+      "{@value} needs a bit that field {@field} doesn't store"
+    } else {
+      "{@value} doesn't fit field {@field}, which holds {@min} to {@max}"
+    }
+  }
+}
+
+// For each bit of mask, from the highest down, order says which bit of the value it holds.
+internal fn Field.new(name: Char, mask: u64, order: [BitNumber], is_signed: Bool) -> Field
+    fails OrderError {
+  var runs = List<Run>(), unplaced = mask, value_mask: u64 = 0
+  for number in order {
+    if unplaced == 0 { fail :too_many_bits }
+    if value_mask & bit(number) != 0 { fail :repeated_bit(number) }
+    position = unplaced.bit_width() - 1
+    add_bit(edit runs, position, number)
+    unplaced &= ~bit(position)
+    value_mask |= bit(number)
+  }
+
+  if unplaced != 0 { fail :too_few_bits }
+  Field {
+    name,
+    mask,
+    value_mask,
+    sign_bit: if is_signed { highest_bit(value_mask) } else { 0 },
+    runs,
+  }
+}
+
+// Maps the word's bit at position to the value's bit of that number.
+fn add_bit(edit runs: List<Run>, position: BitNumber, number: BitNumber) {
+  rotation = (position - number).floor_mod(64)
+  if runs.last()?.rotation == rotation {
+    runs[runs.size - 1].mask |= bit(position)
+  } else {
+    runs.push(Run { mask: bit(position), rotation })
+  }
+}
+
+pub fn Field.is_signed(self) -> Bool { @sign_bit != 0 }
+
+// The smallest value that the field can hold.
+pub fn Field.min(self) -> Value { -Value(@sign_bit) }
+
+// The largest value that the field can hold.
+pub fn Field.max(self) -> Value { Value(@value_mask & ~@sign_bit) }
+
+// Reads the field from a word, whatever the word's other bits are.
+pub fn Field.get(self, word: u64) -> Value {
+  bits = gather(@runs, word)
+  Value(bits & ~@sign_bit) - Value(bits & @sign_bit)
+}
+
+// Returns the word with this field changed to value.
+pub fn Field.set(self, word: u64, value: Value) -> u64 fails DoesNotFit {
+  bits = @bits_of(value) else fail DoesNotFit { field: @name, value, min: @min(), max: @max() }
+  (word & ~@mask) | scatter(@runs, bits)
+}
+
+// Returns the value in two's complement, or none if the field can't hold it.
+fn Field.bits_of(self, value: Value) -> u64? {
+  sign = if value < 0 { @sign_bit } else { 0 }
+  rest = try u64.of(value + sign)
+  if rest & ~(@value_mask & ~@sign_bit) == 0 { sign | rest } else { none }
+}
+
+fn gather(runs: [Run], word: u64) -> u64 {
+  var bits: u64 = 0
+  for run in runs { bits |= (word & run.mask).rotate_right(run.rotation) }
+  bits
+}
+
+fn scatter(runs: [Run], bits: u64) -> u64 {
+  var word: u64 = 0
+  for run in runs { word |= bits.rotate_left(run.rotation) & run.mask }
+  word
+}
+
+fn bit(number: BitNumber) -> u64 { u64(1) << number }
+
+fn highest_bit(bits: u64) -> u64 {
+  if bits == 0 { 0 } else { bit(bits.bit_width() - 1) }
+}
