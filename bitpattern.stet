@@ -4,8 +4,18 @@
 
 pub module
 
+import scan
 import ./src/field
+import ./src/notation
+import ./src/pattern
 
+pub type Pattern = pattern.Pattern
+pub type Width = pattern.Width
 pub type Field = field.Field
 pub type Value = field.Value
 pub type DoesNotFit = field.DoesNotFit
+pub type ParseError = scan.ParseError
+
+// Reads a pattern, highest bit first. 0 and 1 are fixed, x is ignored, and any other letter names a
+// field. Spaces and underscores only group the bits.
+pub fn parse(text: Str) -> Pattern fails ParseError { notation.parse(text) }
