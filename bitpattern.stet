@@ -13,6 +13,9 @@ pub type Pattern = pattern.Pattern
 pub type Width = pattern.Width
 pub type Field = field.Field
 pub type Value = field.Value
+pub type Values = pattern.Values
+
+pub type NameError = pattern.NameError
 pub type DoesNotFit = field.DoesNotFit
 pub type ParseError = scan.ParseError
 

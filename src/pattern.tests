@@ -1,0 +1,38 @@
+import ./notation { parse }
+
+const sample = "01dd d0ss ssxx"
+
+test "values are packed between the digits, and ignored bits are left as 0" {
+  expect parse(sample).pack(Map.of_pairs([('s', 9), ('d', 5)])) == 0b0110_1010_0100
+}
+
+test "a word is unpacked whatever its ignored bits are" {
+  expect parse(sample).unpack(0b0110_1010_0100 | u64(each(0..4)))
+    == Values.of_pairs([('d', 5), ('s', 9)])
+}
+
+test "a word that doesn't match has no values" {
+  expect parse(sample).unpack(each(0b1110_1010_0100, 0b1_0110_1010_0100)) is none
+}
+
+test "a value that's too large or too small is refused" {
+  expect parse(sample).pack(Map.of_pairs([('d', each(8, -1)), ('s', 0)])) fails DoesNotFit {
+    field: 'd',
+    ..,
+  }
+}
+
+test "each field needs a value, and each value a field" {
+  expect parse(sample).pack(Map.of_pairs([('d', 1)])) fails NameError.missing('s')
+  expect parse(sample).pack(Map.of_pairs([('d', 1), ('s', 1), ('x', 0)])) fails NameError.unknown(
+    'x'
+  )
+}
+
+test "a pattern may be all digits, or all one field" {
+  expect parse("101").pack(Values()) == 5 and parse("101").unpack(5) == Values()
+  expect parse("a".repeat(64)).pack(Map.of_pairs([('a', u64.max_value())])) == u64.max_value()
+}
+
+expect "{NameError.missing('s')}" == "field s has no value"
+expect "{NameError.unknown('q')}" == "the pattern has no field q"
