@@ -13,7 +13,7 @@ pub type Pattern = pattern.Pattern
 pub type Width = pattern.Width
 pub type Field = field.Field
 pub type Value = field.Value
-pub type Values = pattern.Values
+pub type FieldValues = pattern.FieldValues
 
 pub type NameError = pattern.NameError
 pub type DoesNotFit = field.DoesNotFit
@@ -21,4 +21,8 @@ pub type ParseError = scan.ParseError
 
 // Reads a pattern, highest bit first. 0 and 1 are fixed, x is ignored, and any other letter names a
 // field. Spaces and underscores only group the bits.
+//
+// A field is unsigned and read from left to right, unless a declaration after the bits says
+// otherwise, as in "iiii 01ii; i = signed [6|3:1|5:4]". The brackets say which bit of the value
+// each of the field's letters holds.
 pub fn parse(text: Str) -> Pattern fails ParseError { notation.parse(text) }

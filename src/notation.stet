@@ -5,15 +5,26 @@ import ./field { BitNumber, Field }
 import ./fixed { Fixed }
 import ./pattern { Pattern, Width, max_width }
 
+const digits = ascii_set("0123456789")
+
+// What follows a semicolon, as in "i = signed [4:1|5]". The defaults describe a field that has no
+// declaration. The offset is where it starts in the text.
+data Declaration { offset: Size = 0, is_signed: Bool = false, order: List<BitNumber>? = none }
+
 pub fn parse(text: Str) -> Pattern fails ParseError {
   var input = scan.new(text)
   symbols = read_symbols(edit input)
+  declarations = read_declarations(edit input, symbols)
 
   var fields = List<Field>()
   for name in symbols {
-    if is_field_name(name) and not fields.any(each => each.name == name) {
-      fields.push(plain_field(name, mask_of(symbols, name)))
-    }
+    if not is_field_name(name) or fields.any(each => each.name == name) { continue }
+    declared = declarations.get(name) else Declaration {}
+    mask = mask_of(symbols, name)
+    order = declared.order else bit_range(mask.count_ones() - 1, 0)
+    fields.push(Field.new(name, mask, order, declared.is_signed) catch problem {
+      fail input.error_at(declared.offset, "the declaration of {name} {problem}")
+    })
   }
 
   ones = mask_of(symbols, '1')
@@ -25,7 +36,7 @@ fn read_symbols(edit input: Scanner) -> List<Char> fails ParseError {
   claim if succeeds { 1 <= result.size <= max_width }
 
   var symbols = List<Char>()
-  while input.peek() is some(symbol) {
+  while input.peek() is some(symbol) and symbol != ';' {
     if symbol is '0' | '1' | 'x' or is_field_name(symbol) {
       if symbols.size >= max_width { fail input.error("a pattern has at most {max_width} bits") }
       symbols.push(symbol)
@@ -40,6 +51,72 @@ fn read_symbols(edit input: Scanner) -> List<Char> fails ParseError {
   symbols
 }
 
+fn read_declarations(edit input: Scanner, symbols: [Char]) -> Map<Char, Declaration>
+    fails ParseError {
+  var declarations = Map<Char, Declaration>()
+  while input.eat_token(";") and input.skip_to_token() is some(letter) {
+    name = Char(letter)
+    if not (is_field_name(name) and symbols.has(name)) {
+      fail input.error("expected the letter of one of the pattern's fields")
+    }
+
+    if declarations.has(name) { fail input.error("field {name} is declared twice") }
+    declarations[name] = read_declaration(edit input)
+  }
+
+  input.expect_end()
+  declarations
+}
+
+// The input is at the field's letter.
+fn read_declaration(edit input: Scanner) -> Declaration fails ParseError {
+  offset = input.offset()
+  _ = input.next()
+  input.expect_token("=")
+  is_signed = input.eat_token("signed")
+  if input.eat_token("[") {
+    return Declaration { offset, is_signed, order: read_order(edit input) }
+  }
+
+  if not is_signed {
+    fail input.error("expected signed, or a list of bits such as [3:0|7:4]")
+  }
+
+  Declaration { offset, is_signed }
+}
+
+// Reads what follows the opening bracket of a list such as "[12|10:5]".
+fn read_order(edit input: Scanner) -> List<BitNumber> fails ParseError {
+  var order = List<BitNumber>()
+  loop {
+    first = read_bit_number(edit input)
+    last = if input.eat_token(":") { read_bit_number(edit input) } else { first }
+    order.append(bit_range(first, last))
+
+    // No field could use such a list, so a long text isn't left to fill memory with it.
+    if order.size > max_width { fail input.error("a field has at most {max_width} bits") }
+    if not input.eat_token("|") { break }
+  }
+
+  input.expect_token("]")
+  order
+}
+
+fn read_bit_number(edit input: Scanner) -> BitNumber fails ParseError {
+  _ = input.skip_to_token()
+  start = input.offset()
+  if input.eat_while(digits).to_int() is some(number) and 0 <= number < max_width { return number }
+  fail input.error_at(start, "expected a bit number from 0 to {max_width - 1}")
+}
+
+// Counts up or down from first to last, and includes both.
+fn bit_range(first: BitNumber, last: BitNumber) -> List<BitNumber> {
+  var numbers = List<BitNumber>()
+  for number in min(first, last)..=max(first, last) { numbers.push(number) }
+  if first > last { numbers.reverse() }
+  numbers
+}
+
 fn is_field_name(symbol: Char) -> Bool { symbol is 'a'..='z' | 'A'..='Z' and symbol != 'x' }
 
 // The bits that are written as symbol.
@@ -52,11 +129,4 @@ fn mask_of(symbols: [Char], symbol: Char) -> u64 {
   }
 
   mask
-}
-
-// An unsigned field whose bits are in the same order as in the word.
-fn plain_field(name: Char, mask: u64) -> Field {
-  var order = List<BitNumber>()
-  for number in reverse 0..mask.count_ones() { order.push(number) }
-  Field.new(name, mask, order, false) catch _ { panic("each bit of the mask has its own number") }
 }

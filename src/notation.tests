@@ -30,3 +30,42 @@ expect parse("x".repeat(65)) fails ParseError {
 }
 
 expect parse(each("01 2", "01 -", "01 é")) fails ParseError { column: 4, .. }
+
+test "a declaration makes a field signed, reorders it, or does both" {
+  parsed = parse("aaaa bbbb cccc dddd; c = signed [1|4:2]; a = signed; b = [1:0|3:2]")
+  expect parsed.unpack(0b1110_1110_1110_1110)
+    == Map<Char, i128>.of_pairs([('a', -2), ('b', 0b1011), ('c', -6), ('d', 14)])
+}
+
+test "a range that counts up reverses the bits" {
+  expect parse("aaaa; a = [0:3]").field('a')?.get(0b1100) == 0b0011
+}
+
+test "spaces in a declaration and a last semicolon change nothing" {
+  expect parse("aaa;a=signed[0|2:1]") == parse("aaa ;\n a = signed [ 0 | 2 : 1 ] ; ")
+}
+
+fn complaint(text: Str) -> Text {
+  _ = parse(text) catch problem { return "{problem.column}: {problem.message}" }
+  "accepted"
+}
+
+test "a bad declaration is refused, with where and why" {
+  expect complaint("aax1; {each("b", "x", "1", "é", ";")} = signed")
+    == "7: expected the letter of one of the pattern's fields"
+  expect complaint("aa; a = signed; a = [0:1]") == "17: field a is declared twice"
+  expect complaint("aa; a = ") == "9: expected signed, or a list of bits such as [3:0|7:4]"
+  expect complaint("aa; a = [0]") == "5: the declaration of a lists fewer bits than the field has"
+  expect complaint("aa; a = [2:0]") == "5: the declaration of a lists more bits than the field has"
+  expect complaint("aa; a = [1|1]") == "5: the declaration of a lists bit 1 twice"
+  expect complaint("aa; a = [63:0|0]") == "16: a field has at most 64 bits"
+}
+
+test "a bit number has to be one of a u64's" {
+  number = each("", "64", "-1", "99999999999999999999")
+  expect complaint("a; a = [{number}]") == "9: expected a bit number from 0 to 63"
+}
+
+expect parse(
+  each("aa; a signed", "aa; a = [1:0", "aa; a = signedly", "aa; a = [1:0] 1")
+) fails ParseError { .. }

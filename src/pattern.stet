@@ -19,7 +19,7 @@ pub type Pattern {
 } where bits & ~mask == 0
 
 // The value of each field, by its letter.
-pub type Values = Map<Char, Value>
+pub type FieldValues = Map<Char, Value>
 
 // A value that was left out isn't taken as 0, and an extra one isn't dropped, since either would
 // hide a mistyped letter.
@@ -46,15 +46,15 @@ pub fn Pattern.field(self, name: Char) -> read Field? {
 }
 
 // Returns the value of every field, or none if the word doesn't match.
-pub fn Pattern.unpack(self, word: u64) -> Values? {
+pub fn Pattern.unpack(self, word: u64) -> FieldValues? {
   if not @matches(word) { return none }
-  var values = Values()
+  var values = FieldValues()
   for each in @fields { values[each.name] = each.get(word) }
   values
 }
 
 // Builds a word from one value for each field. The bits that are written as x are 0.
-pub fn Pattern.pack(self, values: Values) -> u64 fails NameError | DoesNotFit {
+pub fn Pattern.pack(self, values: FieldValues) -> u64 fails NameError | DoesNotFit {
   for name, _ in values {
     if @field(name) is none { fail NameError.unknown(name) }
   }

@@ -8,7 +8,7 @@ test "values are packed between the digits, and ignored bits are left as 0" {
 
 test "a word is unpacked whatever its ignored bits are" {
   expect parse(sample).unpack(0b0110_1010_0100 | u64(each(0..4)))
-    == Values.of_pairs([('d', 5), ('s', 9)])
+    == FieldValues.of_pairs([('d', 5), ('s', 9)])
 }
 
 test "a word that doesn't match has no values" {
@@ -30,7 +30,7 @@ test "each field needs a value, and each value a field" {
 }
 
 test "a pattern may be all digits, or all one field" {
-  expect parse("101").pack(Values()) == 5 and parse("101").unpack(5) == Values()
+  expect parse("101").pack(FieldValues()) == 5 and parse("101").unpack(5) == FieldValues()
   expect parse("a".repeat(64)).pack(Map.of_pairs([('a', u64.max_value())])) == u64.max_value()
 }
 
