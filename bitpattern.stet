@@ -8,6 +8,7 @@ import scan
 import ./src/field
 import ./src/notation
 import ./src/pattern
+import ./src/tables
 
 pub type Pattern = pattern.Pattern
 pub type Width = pattern.Width
@@ -15,6 +16,10 @@ pub type Field = field.Field
 pub type Value = field.Value
 pub type FieldValues = pattern.FieldValues
 
+pub type Table = tables.Table
+pub type Overlap = tables.Overlap
+
+pub type MixedWidths = tables.MixedWidths
 pub type NameError = pattern.NameError
 pub type DoesNotFit = field.DoesNotFit
 pub type ParseError = scan.ParseError

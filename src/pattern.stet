@@ -41,6 +41,11 @@ internal fn Pattern.new(width: Width, digits: Fixed, take fields: List<Field>) -
 // Whether the word has the pattern's digits, and no bit set above its width.
 pub fn Pattern.matches(self, word: u64) -> Bool { @fixed().matches(word) }
 
+// Whether this is a special case of other: it's as wide, has all of other's digits, and has more.
+pub fn Pattern.wins_over(self, other: Pattern) -> Bool {
+  @width == other.width and @fixed().wins_over(other.fixed())
+}
+
 pub fn Pattern.field(self, name: Char) -> read Field? {
   @fields.first_where(each => each.name == name)
 }

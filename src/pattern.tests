@@ -36,3 +36,8 @@ test "a pattern may be all digits, or all one field" {
 
 expect "{NameError.missing('s')}" == "field s has no value"
 expect "{NameError.unknown('q')}" == "the pattern has no field q"
+
+test "a pattern wins only if it has all the same digits and more" {
+  expect parse("110x").wins_over(parse(each("1a0a", "11xx", "xxxx")))
+  expect not parse("110x").wins_over(parse(each("110a", "1101", "0xxx", "xxx1", "xxxxx")))
+}
