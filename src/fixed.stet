@@ -9,3 +9,49 @@ pub fn Fixed.matches(self, word: u64) -> Bool { word & @mask == @bits }
 pub fn Fixed.wins_over(self, other: Fixed) -> Bool {
   @mask != other.mask and @mask & other.mask == other.mask and other.matches(@bits)
 }
+
+// Whether some word matches both.
+pub fn Fixed.meets(self, other: Fixed) -> Bool { (@bits ^ other.bits) & @mask & other.mask == 0 }
+
+// The words that match both, or none if there aren't any.
+pub fn Fixed.intersection(self, other: Fixed) -> Fixed? {
+  if @meets(other) { Fixed { mask: @mask | other.mask, bits: @bits | other.bits } } else { none }
+}
+
+// Returns a word that matches region and none of the covers, or none if they leave no such word.
+//
+// This is as hard as SAT, so it's the same search as DPLL. Each level fixes at least one more bit.
+pub fn uncovered_word(region: Fixed, covers: [Fixed]) -> u64? {
+  touching = covers.filter(cover => cover.meets(region))
+  largest =
+    touching.min_by(cover => (cover.mask & ~region.mask).count_ones()) else return region.bits
+  open = largest.mask & ~region.mask
+  if open == 0 { return none }
+
+  // If the covers only ever fix a bit one way, the other way escapes them all, and costs nothing.
+  (zeros, ones) = digits_used(touching)
+  one_way = (zeros ^ ones) & ~region.mask
+  if one_way != 0 {
+    return uncovered_word(region.narrowed(one_way, zeros), touching)
+  }
+
+  lowest = open & ~(open - 1)
+  uncovered_word(region.narrowed(lowest, ~largest.bits), touching)
+    else uncovered_word(region.narrowed(lowest, largest.bits), touching)
+}
+
+// Also fixes the bits of mask, which have to be open, to what they are in word.
+fn Fixed.narrowed(self, mask: u64, word: u64) -> Fixed {
+  Fixed { mask: @mask | mask, bits: @bits | (word & mask) }
+}
+
+// The bits that some cover fixes to 0, and those that some cover fixes to 1.
+fn digits_used(covers: [Fixed]) -> (u64, u64) {
+  var zeros: u64 = 0, ones: u64 = 0
+  for cover in covers {
+    zeros |= cover.mask & ~cover.bits
+    ones |= cover.bits
+  }
+
+  (zeros, ones)
+}

@@ -1,6 +1,7 @@
 // A table of patterns, which decides between those that match the same word. A pattern is known by
 // its row, which is its position in the list that the table was made from.
 
+import ./fixed { Fixed, uncovered_word }
 import ./pattern { Pattern, Width }
 
 pub type Table {
@@ -66,4 +67,30 @@ pub fn Table.lookup(self, word: u64) -> Size? fails Overlap {
 // Returns every row that matches the word, in the order of the ranking.
 pub fn Table.matching(self, word: u64) -> List<Size> {
   @ranking.filter(row => @patterns[row].matches(word))
+}
+
+// Returns each pair of rows whose overlap is unresolved, in the table's order: neither wins over
+// the other, and they share a word at which no third row wins over both. The overlap has such a
+// word.
+pub fn Table.overlaps(self) -> List<Overlap> {
+  rows = @patterns.map(each => each.fixed())
+  var found = List<Overlap>()
+  for first in 0..rows.size {
+    special_cases = rows.filter(each => each.wins_over(rows[first]))
+    for second in first + 1..rows.size {
+      if contested_word(rows[first], rows[second], special_cases) is some(word) {
+        found.push(Overlap { first, second, word })
+      }
+    }
+  }
+
+  found
+}
+
+// Returns a word that a and b both match, unless one of them wins, or each word that they share is
+// matched by one of the others that wins over both.
+fn contested_word(a: Fixed, b: Fixed, others: [Fixed]) -> u64? {
+  common = try a.intersection(b)
+  if a.wins_over(b) or b.wins_over(a) { return none }
+  uncovered_word(common, others.filter(other => other.wins_over(a) and other.wins_over(b)))
 }

@@ -33,3 +33,47 @@ expect "{MixedWidths { row: 2, width: 3, expected: 2 }}"
 
 expect "{Overlap { first: 0, second: 1, word: 255 }}"
   == "rows 0 and 1 both match 0xff, and neither wins"
+
+test "patterns that cross are reported, with a word that both match" {
+  expect table_of(["1xx", "000", "xx1"]).overlaps()
+    == [Overlap { first: 0, second: 2, word: 0b101 }]
+}
+
+test "a pattern that's listed twice overlaps itself" {
+  expect table_of(["101", "101"]).overlaps() == [Overlap { first: 0, second: 1, word: 0b101 }]
+}
+
+test "patterns that are nested or apart don't overlap" {
+  expect table_of(["xxx", "1xx", "0xx", "11x"]).overlaps() == []
+  expect table_of([]).overlaps() == []
+}
+
+test "special cases resolve an overlap if they cover all of it" {
+  expect table_of(["1xx", "x1x", "11x"]).overlaps() == []
+  expect table_of(["1xx", "x1x", "110", "111"]).overlaps() == []
+}
+
+test "an overlap that's partly resolved is reported with a word that's left" {
+  expect table_of(["1xx", "x1x", "110"]).overlaps()
+    == [Overlap { first: 0, second: 1, word: 0b111 }]
+}
+
+test "the one word that's left is found among all 64-bit words" {
+  var patterns = List.filled(2, parse("x".repeat(64)))
+  for ones in 0..64 {
+    patterns.push(parse("1".repeat(ones) + "0" + "x".repeat(63 - ones)))
+  }
+
+  expect Table.new(patterns).overlaps() == [Overlap { first: 0, second: 1, word: u64.max_value() }]
+}
+
+// A search that tried both ways of escaping each pair of flags would take 2^30 steps.
+test "special cases on unrelated flags don't multiply the search" {
+  var patterns = List.filled(2, parse("x".repeat(63)))
+  for pair in 0..30 {
+    patterns.push(parse("xx".repeat(pair) + "11" + "x".repeat(61 - 2 * pair)))
+  }
+
+  for kind in 0..8 { patterns.push(parse("x".repeat(60) + kind.to_radix(2, 3))) }
+  expect not Table.new(patterns).overlaps().any(overlap => overlap.first == 0)
+}
