@@ -2,6 +2,7 @@
 // its row, which is its position in the list that the table was made from.
 
 import ./fixed { Fixed, uncovered_word }
+import ./index { Index }
 import ./pattern { Pattern, Width }
 
 pub type Table {
@@ -9,6 +10,8 @@ pub type Table {
   // Every row, with special cases above general ones: those that fix more bits come first, and ties
   // keep the table's order. Being higher here doesn't make a pattern win.
   pub readonly ranking: List<Size>,
+  // Its positions are those of the ranking.
+  index: Index,
 }
 
 // Two rows that both match a word, which has no winner. first is the earlier row.
@@ -36,7 +39,8 @@ pub fn Table.new(take patterns: List<Pattern>) -> Table fails MixedWidths {
   }
 
   ranking = rank(patterns)
-  Table { patterns, ranking }
+  index = Index.new(ranking.map(row => patterns[row].fixed()))
+  Table { patterns, ranking, index }
 }
 
 fn rank(patterns: [Pattern]) -> List<Size> {
@@ -48,17 +52,15 @@ fn rank(patterns: [Pattern]) -> List<Size> {
 // Returns the row that matches the word and wins over all the others that do, or none if nothing
 // matches. If there are matches but no winner, it fails with two that nothing wins over.
 pub fn Table.lookup(self, word: u64) -> Size? fails Overlap {
-  var leader: Size? = none
-  for row in @ranking {
-    if not @patterns[row].matches(word) { continue }
-    best = leader else {
-      leader = row
-      continue
+  var position = try @index.next_match(word, 0)
+  leader = @ranking[position]
+  while @index.next_match(word, position + 1) is some(next) {
+    rival = @ranking[next]
+    if not @patterns[leader].wins_over(@patterns[rival]) {
+      fail Overlap { first: min(leader, rival), second: max(leader, rival), word }
     }
 
-    if not @patterns[best].wins_over(@patterns[row]) {
-      fail Overlap { first: min(best, row), second: max(best, row), word }
-    }
+    position = next
   }
 
   leader
@@ -66,7 +68,13 @@ pub fn Table.lookup(self, word: u64) -> Size? fails Overlap {
 
 // Returns every row that matches the word, in the order of the ranking.
 pub fn Table.matching(self, word: u64) -> List<Size> {
-  @ranking.filter(row => @patterns[row].matches(word))
+  var rows = List<Size>(), start: Size = 0
+  while @index.next_match(word, start) is some(position) {
+    rows.push(@ranking[position])
+    start = position + 1
+  }
+
+  rows
 }
 
 // Returns each pair of rows whose overlap is unresolved, in the table's order: neither wins over

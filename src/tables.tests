@@ -77,3 +77,9 @@ test "special cases on unrelated flags don't multiply the search" {
   for kind in 0..8 { patterns.push(parse("x".repeat(60) + kind.to_radix(2, 3))) }
   expect not Table.new(patterns).overlaps().any(overlap => overlap.first == 0)
 }
+
+test "each row of a long table wins its own word over the catch-all" {
+  rows = List.filled_by(200, row => parse(row.to_radix(2, 8) + "x".repeat(56)))
+  long = Table.new(rows + [parse("x".repeat(64))])
+  for top in 0..256 { expect long.lookup(u64(top) << 56) == min(top, 200) }
+}

@@ -93,3 +93,13 @@ test "the overlaps are the model's, and each has a word that shows it" (seed: u6
   expect overlaps.map(overlap => (overlap.first, overlap.second)) == pairs
   expect overlaps.all(overlap => is_unresolved(texts, overlap))
 }
+
+// The table's index works on 64 rows and 8 bits at a time.
+test "long tables of wide patterns have the model's winners too" {
+  count = each(63, 64, 65, 130)
+  size = each(9, 32, 64)
+  var rng = random.new(u64(count * size))
+  texts = random_texts(edit rng, count, size)
+  actual = Table.new(texts.map(text => parse(text)))
+  for pattern in actual.patterns { check_lookup(texts, actual, pattern.bits) }
+}
