@@ -1,5 +1,7 @@
 // A field is a number whose bits are kept in some of a word's bits, in any order.
 
+part proofs/runs
+
 // A field may hold any u64 or any Int, and this is the one type that has room for both.
 pub type Value = i128
 
@@ -20,6 +22,8 @@ pub type Field {
   sign_bit: u64,
   runs: List<Run>,
 }
+  claim are_apart(@runs) and @mask == word_bits(@runs) and @value_mask == value_bits(@runs)
+  claim @sign_bit == 0 or @sign_bit == highest_bit(@value_mask)
 
 // Why a list of bit numbers can't be the order of a field's bits.
 internal type OrderError = too_few_bits | too_many_bits | repeated_bit(BitNumber)
@@ -51,8 +55,13 @@ DoesNotFit is Shown {
 // For each bit of mask, from the highest down, order says which bit of the value it holds.
 internal fn Field.new(name: Char, mask: u64, order: [BitNumber], is_signed: Bool) -> Field
     fails OrderError {
+  claim if succeeds { result.name == name and result.mask == mask }
+
   var runs = List<Run>(), unplaced = mask, value_mask: u64 = 0
   for number in order {
+    invariant are_apart(runs) and value_mask == value_bits(runs)
+    invariant word_bits(runs) == mask & ~unplaced and unplaced & ~mask == 0
+
     if unplaced == 0 { fail :too_many_bits }
     if value_mask & bit(number) != 0 { fail :repeated_bit(number) }
     position = unplaced.bit_width() - 1
@@ -73,12 +82,27 @@ internal fn Field.new(name: Char, mask: u64, order: [BitNumber], is_signed: Bool
 
 // Maps the word's bit at position to the value's bit of that number.
 fn add_bit(edit runs: List<Run>, position: BitNumber, number: BitNumber) {
+  proved require are_apart(runs)
+  proved require word_bits(runs) & bit(position) == 0 and value_bits(runs) & bit(number) == 0
+  claim are_apart(runs)
+  claim word_bits(runs) == word_bits(old runs) | bit(position)
+  claim value_bits(runs) == value_bits(old runs) | bit(number)
+
   rotation = (position - number).floor_mod(64)
-  if runs.last()?.rotation == rotation {
-    runs[runs.size - 1].mask |= bit(position)
-  } else {
-    runs.push(Run { mask: bit(position), rotation })
-  }
+  proof rotation_moves_bit(position, number, rotation)
+  joined = if runs.last()?.rotation == rotation { runs.remove(runs.size - 1).mask } else { 0 }
+  prove runs == old runs or runs == (old runs)[..(old runs).size - 1]
+  prove are_apart(runs)
+    and word_bits(old runs) == word_bits(runs) | joined
+    and word_bits(runs) & joined == 0
+  prove value_bits(old runs) == value_bits(runs) | joined.rotate_right(rotation)
+    and value_bits(runs) & joined.rotate_right(rotation) == 0
+  proof rotation_keeps_masks(joined, bit(position), rotation)
+  proof union_regroups(word_bits(runs), joined, bit(position))
+  proof union_regroups(value_bits(runs), joined.rotate_right(rotation), bit(number))
+  spec earlier = runs
+  runs.push(Run { mask: joined | bit(position), rotation })
+  prove runs[..runs.size - 1] == earlier
 }
 
 pub fn Field.is_signed(self) -> Bool { @sign_bit != 0 }
@@ -90,33 +114,64 @@ pub fn Field.min(self) -> Value { -Value(@sign_bit) }
 pub fn Field.max(self) -> Value { Value(@value_mask & ~@sign_bit) }
 
 // Reads the field from a word, whatever the word's other bits are.
-pub fn Field.get(self, word: u64) -> Value {
-  bits = gather(@runs, word)
-  Value(bits & ~@sign_bit) - Value(bits & @sign_bit)
-}
+pub fn Field.get(self, word: u64) -> Value { decode(gather(@runs, word), @sign_bit) }
 
 // Returns the word with this field changed to value.
 pub fn Field.set(self, word: u64, value: Value) -> u64 fails DoesNotFit {
-  bits = @bits_of(value) else fail DoesNotFit { field: @name, value, min: @min(), max: @max() }
-  (word & ~@mask) | scatter(@runs, bits)
+  claim if succeeds { @get(result) == value and result & ~@mask == word & ~@mask }
+  claim if value < @min() or value > @max() { fails }
+
+  // A value is only refused if no word at all has it.
+  claim if fails {
+    every other: u64 { @get(other) != value }
+  }
+
+  bits = encode(value, @value_mask, @sign_bit)
+    else fail DoesNotFit { field: @name, value, min: @min(), max: @max() }
+  changed = (word & ~@mask) | scatter(@runs, bits)
+  proof gather_undoes_scatter(@runs, changed, bits)
+  changed
 }
 
-// Returns the value in two's complement, or none if the field can't hold it.
-fn Field.bits_of(self, value: Value) -> u64? {
-  sign = if value < 0 { @sign_bit } else { 0 }
+// In two's complement, the sign bit counts as negative.
+fn decode(bits: u64, sign_bit: u64) -> Value { Value(bits & ~sign_bit) - Value(bits & sign_bit) }
+
+// Returns the value in two's complement, or none if that needs a bit outside value_mask.
+fn encode(value: Value, value_mask: u64, sign_bit: u64) -> u64? {
+  proved require sign_bit == 0 or sign_bit == highest_bit(value_mask)
+  claim if result is some(bits) { bits & ~value_mask == 0 and decode(bits, sign_bit) == value }
+  claim every bits: u64 {
+    if bits & ~value_mask == 0 and decode(bits, sign_bit) == value { result == bits }
+  }
+
+  sign = if value < 0 { sign_bit } else { 0 }
   rest = try u64.of(value + sign)
-  if rest & ~(@value_mask & ~@sign_bit) == 0 { sign | rest } else { none }
+  if rest & ~(value_mask & ~sign_bit) == 0 { sign | rest } else { none }
 }
 
 fn gather(runs: [Run], word: u64) -> u64 {
+  claim result == gathered(runs, word)
+
   var bits: u64 = 0
-  for run in runs { bits |= (word & run.mask).rotate_right(run.rotation) }
+  for at, run in runs {
+    invariant bits == gathered(runs[..at], word)
+
+    bits |= (word & run.mask).rotate_right(run.rotation)
+  }
+
   bits
 }
 
 fn scatter(runs: [Run], bits: u64) -> u64 {
+  claim result == scattered(runs, bits)
+
   var word: u64 = 0
-  for run in runs { word |= bits.rotate_left(run.rotation) & run.mask }
+  for at, run in runs {
+    invariant word == scattered(runs[..at], bits)
+
+    word |= bits.rotate_left(run.rotation) & run.mask
+  }
+
   word
 }
 
