@@ -3,7 +3,7 @@
 import scan { ParseError, Scanner }
 import ./field { BitNumber, Field }
 import ./fixed { Fixed }
-import ./pattern { Pattern, Width, max_width }
+import ./pattern { Pattern, Width, bits_above, max_width }
 
 const digits = ascii_set("0123456789")
 
@@ -18,6 +18,14 @@ pub fn parse(text: Str) -> Pattern fails ParseError {
 
   var fields = List<Field>()
   for name in symbols {
+    invariant every each in fields {
+      is_field_name(each.name) and each.mask == mask_of(symbols, each.name)
+    }
+
+    invariant every i, a in fields {
+      every j, b in fields { i == j or a.name != b.name }
+    }
+
     if not is_field_name(name) or fields.any(each => each.name == name) { continue }
     declared = declarations.get(name) else Declaration {}
     mask = mask_of(symbols, name)
@@ -25,6 +33,15 @@ pub fn parse(text: Str) -> Pattern fails ParseError {
     fields.push(Field.new(name, mask, order, declared.is_signed) catch problem {
       fail input.error_at(declared.offset, "the declaration of {name} {problem}")
     })
+  }
+
+  prove every a: Char {
+    every b: Char {
+      mask_of(symbols, a) & bits_above(symbols.size) == 0
+        and (a == b or mask_of(symbols, a) & mask_of(symbols, b) == 0)
+    }
+  } by {
+    masks_are_apart(symbols, a, b)
   }
 
   ones = mask_of(symbols, '1')
@@ -122,11 +139,35 @@ fn is_field_name(symbol: Char) -> Bool { symbol is 'a'..='z' | 'A'..='Z' and sym
 // The bits that are written as symbol.
 fn mask_of(symbols: [Char], symbol: Char) -> u64 {
   require symbols.size <= max_width
+  claim every k in 0..64 {
+    has_bit(result, k) == (k < symbols.size and symbols[symbols.size - 1 - k] == symbol)
+  }
 
   var mask: u64 = 0
   for at, each in symbols {
+    invariant every k in 0..64 {
+      has_bit(mask, k)
+        == (symbols.size - at <= k < symbols.size and symbols[symbols.size - 1 - k] == symbol)
+    }
+
+    proof set_bit_if(mask, symbols.size - 1 - at, true)
     if each == symbol { mask |= u64(1) << (symbols.size - 1 - at) }
   }
 
   mask
+}
+
+proof fn masks_are_apart(symbols: [Char], a: Char, b: Char) {
+  require 1 <= symbols.size <= max_width
+  claim a == b or mask_of(symbols, a) & mask_of(symbols, b) == 0
+  claim mask_of(symbols, a) & bits_above(symbols.size) == 0
+
+  if a != b { share_no_bit(mask_of(symbols, a), mask_of(symbols, b)) }
+  prove every k in 0..64 { has_bit(bits_above(symbols.size), k) == (k >= symbols.size) }
+  share_no_bit(mask_of(symbols, a), bits_above(symbols.size))
+}
+
+proof fn share_no_bit(a: u64, b: u64) {
+  require every k in 0..64 { not (has_bit(a, k) and has_bit(b, k)) }
+  claim a & b == 0 by bits
 }

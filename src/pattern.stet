@@ -1,6 +1,6 @@
 // A parsed pattern, which tests words, and converts between a word and its fields' values.
 
-import ./field { DoesNotFit, Field, Value }
+import ./field { DoesNotFit, Field, Value, other_bits_are_ignored }
 import ./fixed { Fixed }
 
 // A word is a u64.
@@ -17,6 +17,16 @@ pub type Pattern {
   // In the order that their letters first appear.
   pub readonly fields: List<Field>,
 } where bits & ~mask == 0
+  claim is_laid_out(@width, @mask, @fields)
+
+// Each field has a letter and bits of its own, and nothing is above the width.
+internal spec fn is_laid_out(width: Width, mask: u64, fields: [Field]) -> Bool {
+  mask & bits_above(width) == 0
+    and (every each in fields { each.mask & mask == 0 and each.mask & bits_above(width) == 0 })
+    and every i, a in fields {
+      every j, b in fields { i == j or a.name != b.name and a.mask & b.mask == 0 }
+    }
+}
 
 // The value of each field, by its letter.
 pub type FieldValues = Map<Char, Value>
@@ -35,6 +45,8 @@ NameError is Shown {
 }
 
 internal fn Pattern.new(width: Width, digits: Fixed, take fields: List<Field>) -> Pattern {
+  proved require is_laid_out(width, digits.mask, fields)
+
   Pattern { width, mask: digits.mask, bits: digits.bits, fields }
 }
 
@@ -52,6 +64,17 @@ pub fn Pattern.field(self, name: Char) -> read Field? {
 
 // Returns the value of every field, or none if the word doesn't match.
 pub fn Pattern.unpack(self, word: u64) -> FieldValues? {
+  claim (result is not none) == @matches(word)
+  claim if result is some(found) {
+    every each in @fields { found.get(each.name) == each.get(word) }
+  }
+
+  claim if result is some(found) {
+    every name, _ in found {
+      any each in @fields { each.name == name }
+    }
+  }
+
   if not @matches(word) { return none }
   var values = FieldValues()
   for each in @fields { values[each.name] = each.get(word) }
@@ -60,20 +83,67 @@ pub fn Pattern.unpack(self, word: u64) -> FieldValues? {
 
 // Builds a word from one value for each field. The bits that are written as x are 0.
 pub fn Pattern.pack(self, values: FieldValues) -> u64 fails NameError | DoesNotFit {
+  claim if succeeds { @unpack(result) == values }
+
+  // The values of a word that matches are never refused.
+  claim if fails {
+    every other: u64 { @unpack(other) != values }
+  }
+
   for name, _ in values {
     if @field(name) is none { fail NameError.unknown(name) }
   }
 
   var word = @bits
-  for each in @fields {
+  for at, each in @fields {
+    invariant @matches(word)
+    invariant every i in 0..at { values.get(@fields[i].name) == @fields[i].get(word) }
+
     value = values.get(each.name) else fail NameError.missing(each.name)
+    spec before = word
     word = each.set(word, value)
+    proof fields_are_independent(self, at, before, word)
   }
 
+  prove every each in @fields { values.get(each.name) == each.get(word) }
+  prove every name, _ in values {
+    any each in @fields { each.name == name }
+  }
+
+  proof unpacks_to(self, word, values)
   word
 }
 
 // The digits, along with the zeros above the pattern's width.
-internal fn Pattern.fixed(self) -> Fixed {
-  Fixed { mask: @mask | ~(u64.max_value() >> (max_width - @width)), bits: @bits }
+internal fn Pattern.fixed(self) -> Fixed { Fixed { mask: @mask | bits_above(@width), bits: @bits } }
+
+internal fn bits_above(width: Width) -> u64 { ~(u64.max_value() >> (max_width - width)) }
+
+// Changing one field's bits leaves the digits and the other fields as they were.
+internal proof fn fields_are_independent(pattern: Pattern, at: Size, before: u64, after: u64) {
+  require at < pattern.fields.size
+  require after & ~pattern.fields[at].mask == before & ~pattern.fields[at].mask
+  claim pattern.matches(after) == pattern.matches(before)
+  claim every i, other in pattern.fields {
+    if i != at { other.get(after) == other.get(before) }
+  } by {
+    other_bits_are_ignored(other, after, before)
+  }
+}
+
+proof fn unpacks_to(pattern: Pattern, word: u64, values: FieldValues) {
+  require pattern.matches(word)
+  require every each in pattern.fields { values.get(each.name) == each.get(word) }
+  require every name, _ in values {
+    any each in pattern.fields { each.name == name }
+  }
+
+  claim pattern.unpack(word) == values
+
+  if pattern.unpack(word) is some(found) {
+    prove every name, value in found { values.get(name) == value }
+    prove every name, value in values { found.get(name) == value }
+    prove every name: Char { found.get(name) == values.get(name) }
+    prove found.size == values.size
+  }
 }

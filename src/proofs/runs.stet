@@ -112,3 +112,13 @@ proof fn rotation_moves_bit(position: BitNumber, number: BitNumber, rotation: Bi
   require rotation == position - number or rotation == position - number + 64
   claim bit(position).rotate_right(rotation) == bit(number) by bits
 }
+
+internal proof fn other_bits_are_ignored(field: Field, a: u64, b: u64) {
+  require a & field.mask == b & field.mask
+  claim field.get(a) == field.get(b)
+
+  spec bits = gathered(field.runs, a)
+  prove bits & value_bits(field.runs) == bits
+  gather_undoes_scatter(field.runs, a, bits)
+  gather_undoes_scatter(field.runs, b, bits)
+}
