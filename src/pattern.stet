@@ -51,10 +51,23 @@ internal fn Pattern.new(width: Width, digits: Fixed, take fields: List<Field>) -
 }
 
 // Whether the word has the pattern's digits, and no bit set above its width.
-pub fn Pattern.matches(self, word: u64) -> Bool { @fixed().matches(word) }
+pub fn Pattern.matches(self, word: u64) -> Bool {
+  claim result == (word & @mask == @bits and word < 1 << @width)
+
+  @fixed().matches(word)
+}
 
 // Whether this is a special case of other: it's as wide, has all of other's digits, and has more.
 pub fn Pattern.wins_over(self, other: Pattern) -> Bool {
+  spec has_the_same = other.mask & ~@mask == 0 and @bits & other.mask == other.bits
+  spec has_more = @mask & ~other.mask != 0
+  claim result == (@width == other.width and has_the_same and has_more)
+
+  // A winner only ever takes over words that the other pattern matched.
+  claim every word: u64 {
+    if result and @matches(word) { other.matches(word) }
+  }
+
   @width == other.width and @fixed().wins_over(other.fixed())
 }
 

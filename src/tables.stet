@@ -13,6 +13,14 @@ pub type Table {
   // Its positions are those of the ranking.
   index: Index,
 }
+  claim every each in @patterns { each.width == @patterns[0].width }
+  claim is_ranked(@patterns, @ranking)
+  claim every word: u64 {
+    every position: Size {
+      @index.accepts(word, position)
+        == (position < @ranking.size and @patterns[@ranking[position]].matches(word))
+    }
+  }
 
 // Two rows that both match a word, which has no winner. first is the earlier row.
 pub data Overlap { first: Size, second: Size, word: u64 }
@@ -34,6 +42,9 @@ MixedWidths is Shown {
 }
 
 pub fn Table.new(take patterns: List<Pattern>) -> Table fails MixedWidths {
+  claim fails == (old patterns).any(each => each.width != (old patterns)[0].width)
+  claim if succeeds { result.patterns == old patterns }
+
   if patterns.find_where(each => each.width != patterns[0].width) is some(row) {
     fail MixedWidths { row, width: patterns[row].width, expected: patterns[0].width }
   }
@@ -44,17 +55,49 @@ pub fn Table.new(take patterns: List<Pattern>) -> Table fails MixedWidths {
 }
 
 fn rank(patterns: [Pattern]) -> List<Size> {
+  claim is_ranked(patterns, result)
+
   var rows = List.filled_by(patterns.size, row => Size(row))
+  prove every row in 0..patterns.size { rows[row] == row and rows.has(row) }
   rows.sort_by(row => -patterns[row].mask.count_ones())
+  prove every a in patterns {
+    every b in patterns {
+      if a.wins_over(b) { a.mask.count_ones() > b.mask.count_ones() }
+    }
+  } by {
+    superset_has_more_ones(a.mask, b.mask)
+  }
+
   rows
 }
 
 // Returns the row that matches the word and wins over all the others that do, or none if nothing
 // matches. If there are matches but no winner, it fails with two that nothing wins over.
 pub fn Table.lookup(self, word: u64) -> Size? fails Overlap {
+  claim if succeeds and result is some(row) { @is_winner(row, word) }
+  claim if succeeds and result is none {
+    every each in @patterns { not each.matches(word) }
+  }
+
+  claim if fails Overlap(tie) {
+    tie.word == word and @is_unresolved(tie.first, tie.second, word)
+  }
+
   var position = try @index.next_match(word, 0)
   leader = @ranking[position]
   while @index.next_match(word, position + 1) is some(next) {
+    invariant position < @ranking.size and @patterns[leader].matches(word)
+    invariant every each in @patterns {
+      not (each.matches(word) and each.wins_over(@patterns[leader]))
+    }
+
+    invariant every at in position + 1..@ranking.size { @ranking[at] != leader }
+    invariant every at in 0..position + 1 {
+      @ranking[at] == leader
+        or not @patterns[@ranking[at]].matches(word)
+        or @patterns[leader].wins_over(@patterns[@ranking[at]])
+    }
+
     rival = @ranking[next]
     if not @patterns[leader].wins_over(@patterns[rival]) {
       fail Overlap { first: min(leader, rival), second: max(leader, rival), word }
@@ -101,4 +144,45 @@ fn contested_word(a: Fixed, b: Fixed, others: [Fixed]) -> u64? {
   common = try a.intersection(b)
   if a.wins_over(b) or b.wins_over(a) { return none }
   uncovered_word(common, others.filter(other => other.wins_over(a) and other.wins_over(b)))
+}
+
+// The claims above are written in these terms.
+
+// Each row is listed once, and none is below a row that it wins over.
+spec fn is_ranked(patterns: [Pattern], ranking: [Size]) -> Bool {
+  (every row in ranking { row < patterns.size })
+    and (every row in 0..patterns.size {
+      any listed in ranking { listed == row }
+    })
+    and every j in 0..ranking.size {
+      every i in 0..j {
+        ranking[i] != ranking[j] and not patterns[ranking[j]].wins_over(patterns[ranking[i]])
+      }
+    }
+}
+
+// The row matches the word, and wins over every other row that does.
+pub spec fn Table.is_winner(self, row: Int, word: u64) -> Bool {
+  0 <= row < @patterns.size and @patterns[row].matches(word) and every at, other in @patterns {
+    if at != row and other.matches(word) { @patterns[row].wins_over(other) }
+  }
+}
+
+// Both rows match the word, neither wins over the other, and no row that matches it wins over both.
+pub spec fn Table.is_unresolved(self, first: Int, second: Int, word: u64) -> Bool {
+  if not (0 <= first < second < @patterns.size) { return false }
+  a = @patterns[first]
+  b = @patterns[second]
+  a.matches(word)
+    and b.matches(word)
+    and not a.wins_over(b)
+    and not b.wins_over(a)
+    and every other in @patterns {
+      not (other.matches(word) and other.wins_over(a) and other.wins_over(b))
+    }
+}
+
+proof fn superset_has_more_ones(more: u64, fewer: u64) {
+  require fewer & ~more == 0, more != fewer
+  claim more.count_ones() > fewer.count_ones() by bits
 }
