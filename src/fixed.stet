@@ -1,5 +1,7 @@
 // The bits that a pattern fixes, which are all that decide what it matches.
 
+part proofs/covering
+
 // The words whose bits under mask are the same as bits.
 pub data Fixed { mask: u64, bits: u64 } where bits & ~mask == 0
 
@@ -20,24 +22,59 @@ pub fn Fixed.intersection(self, other: Fixed) -> Fixed? {
 
 // Returns a word that matches region and none of the covers, or none if they leave no such word.
 //
-// This is as hard as SAT, so it's the same search as DPLL. Each level fixes at least one more bit.
+// This is as hard as SAT, so it's the same search as DPLL.
+// allow(deep-input): each level fixes at least one more of a word's 64 bits.
 pub fn uncovered_word(region: Fixed, covers: [Fixed]) -> u64? {
+  decreases ~region.mask
+  claim terminates
+  claim if result is some(word) { region.matches(word) and not is_covered(word, covers) }
+  claim if result is none { is_all_covered(region, covers) }
+
   touching = covers.filter(cover => cover.meets(region))
+  prove every word: u64 {
+    if region.matches(word) { is_covered(word, covers) == is_covered(word, touching) }
+  } by {
+    prove every cover in covers {
+      if cover.matches(word) { cover.meets(region) }
+    }
+  }
+
   largest =
     touching.min_by(cover => (cover.mask & ~region.mask).count_ones()) else return region.bits
   open = largest.mask & ~region.mask
+  prove touching.has(largest) and largest.meets(region)
+  prove every word: u64 {
+    if open == 0 and region.matches(word) { is_covered(word, touching) }
+  } by {
+    prove largest.matches(word)
+  }
+
   if open == 0 { return none }
 
   // If the covers only ever fix a bit one way, the other way escapes them all, and costs nothing.
   (zeros, ones) = digits_used(touching)
   one_way = (zeros ^ ones) & ~region.mask
+  proof one_way_bits_are_free(region, touching, zeros, ones, one_way)
   if one_way != 0 {
     return uncovered_word(region.narrowed(one_way, zeros), touching)
   }
 
   lowest = open & ~(open - 1)
-  uncovered_word(region.narrowed(lowest, ~largest.bits), touching)
-    else uncovered_word(region.narrowed(lowest, largest.bits), touching)
+  away = region.narrowed(lowest, ~largest.bits)
+  toward = region.narrowed(lowest, largest.bits)
+  prove every word: u64 {
+    region.matches(word) == (away.matches(word) or toward.matches(word))
+  } by {
+    halves_make_the_whole(region, open, largest.bits, word)
+  }
+
+  found = uncovered_word(away, touching) else uncovered_word(toward, touching)
+  prove if found is some(word) {
+    (away.matches(word) or toward.matches(word)) and region.matches(word)
+  }
+
+  prove if found is some(word) { not is_covered(word, touching) }
+  found
 }
 
 // Also fixes the bits of mask, which have to be open, to what they are in word.
@@ -47,8 +84,12 @@ fn Fixed.narrowed(self, mask: u64, word: u64) -> Fixed {
 
 // The bits that some cover fixes to 0, and those that some cover fixes to 1.
 fn digits_used(covers: [Fixed]) -> (u64, u64) {
+  claim every cover in covers { cover.only_uses(result.0, result.1) }
+
   var zeros: u64 = 0, ones: u64 = 0
-  for cover in covers {
+  for at, cover in covers {
+    invariant every i in 0..at { covers[i].only_uses(zeros, ones) }
+
     zeros |= cover.mask & ~cover.bits
     ones |= cover.bits
   }

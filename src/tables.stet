@@ -124,11 +124,30 @@ pub fn Table.matching(self, word: u64) -> List<Size> {
 // the other, and they share a word at which no third row wins over both. The overlap has such a
 // word.
 pub fn Table.overlaps(self) -> List<Overlap> {
+  claim every each in result { @is_unresolved(each.first, each.second, each.word) }
+  claim every first in 0..@patterns.size { @has_reported(result, first, @patterns.size) }
+
   rows = @patterns.map(each => each.fixed())
   var found = List<Overlap>()
   for first in 0..rows.size {
+    invariant every each in found { @is_unresolved(each.first, each.second, each.word) }
+    invariant every done in 0..first { @has_reported(found, done, rows.size) }
+
     special_cases = rows.filter(each => each.wins_over(rows[first]))
     for second in first + 1..rows.size {
+      invariant every each in found { @is_unresolved(each.first, each.second, each.word) }
+      invariant every done in 0..first { @has_reported(found, done, rows.size) }
+      invariant @has_reported(found, first, second)
+
+      prove every word: u64 {
+        @is_unresolved(first, second, word) == is_contested(rows[first], rows[second], rows, word)
+      }
+
+      prove every word: u64 {
+        is_contested(rows[first], rows[second], rows, word)
+          == is_contested(rows[first], rows[second], special_cases, word)
+      }
+
       if contested_word(rows[first], rows[second], special_cases) is some(word) {
         found.push(Overlap { first, second, word })
       }
@@ -141,7 +160,16 @@ pub fn Table.overlaps(self) -> List<Overlap> {
 // Returns a word that a and b both match, unless one of them wins, or each word that they share is
 // matched by one of the others that wins over both.
 fn contested_word(a: Fixed, b: Fixed, others: [Fixed]) -> u64? {
+  claim if result is some(word) { is_contested(a, b, others, word) }
+  claim if result is none {
+    every word: u64 { not is_contested(a, b, others, word) }
+  }
+
   common = try a.intersection(b)
+  prove every word: u64 {
+    common.matches(word) == (a.matches(word) and b.matches(word))
+  }
+
   if a.wins_over(b) or b.wins_over(a) { return none }
   uncovered_word(common, others.filter(other => other.wins_over(a) and other.wins_over(b)))
 }
@@ -180,6 +208,28 @@ pub spec fn Table.is_unresolved(self, first: Int, second: Int, word: u64) -> Boo
     and every other in @patterns {
       not (other.matches(word) and other.wins_over(a) and other.wins_over(b))
     }
+}
+
+// The same as is_unresolved, for the bits that the patterns fix.
+spec fn is_contested(a: Fixed, b: Fixed, others: [Fixed], word: u64) -> Bool {
+  a.matches(word)
+    and b.matches(word)
+    and not a.wins_over(b)
+    and not b.wins_over(a)
+    and every other in others {
+      not (other.matches(word) and other.wins_over(a) and other.wins_over(b))
+    }
+}
+
+// The list has each unresolved overlap of row first with a row that's before end.
+pub spec fn Table.has_reported(self, found: [Overlap], first: Int, end: Int) -> Bool {
+  every second in 0..end {
+    every word: u64 {
+      if @is_unresolved(first, second, word) {
+        any each in found { each.first == first and each.second == second }
+      }
+    }
+  }
 }
 
 proof fn superset_has_more_ones(more: u64, fewer: u64) {

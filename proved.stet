@@ -1,0 +1,31 @@
+// The rules of NOTES.md that span several calls, stated with just what a user can call. This file
+// is only here for its proofs.
+
+import ./bitpattern { Table }
+
+pub proof fn every_overlap_has_a_word_that_both_match(rows: Table) {
+  claim every overlap in rows.overlaps() {
+    overlap.first != overlap.second
+      and rows.patterns[overlap.first].matches(overlap.word)
+      and rows.patterns[overlap.second].matches(overlap.word)
+  }
+}
+
+pub proof fn no_overlap_is_a_false_alarm(rows: Table, row: Size) {
+  claim every overlap in rows.overlaps() { not rows.is_winner(row, overlap.word) }
+}
+
+// With lookup's own claims, this leaves no room for the table's order to pick a winner.
+pub fn a_winner_is_always_found(rows: Table, word: u64) -> Size? {
+  claim every row: Size {
+    if rows.is_winner(row, word) { succeeds and result == row }
+  }
+
+  rows.lookup(word)
+}
+
+pub fn a_table_without_overlaps_has_no_ties(rows: Table, word: u64) -> Size? {
+  claim succeeds
+
+  if rows.overlaps().is_empty() { rows.lookup(word) } else { none }
+}

@@ -1,0 +1,55 @@
+// Why the search for an uncovered word doesn't miss one.
+
+part of fixed
+
+pub spec fn is_covered(word: u64, covers: [Fixed]) -> Bool {
+  any cover in covers { cover.matches(word) }
+}
+
+pub spec fn is_all_covered(region: Fixed, covers: [Fixed]) -> Bool {
+  every word: u64 {
+    if region.matches(word) { is_covered(word, covers) }
+  }
+}
+
+spec fn Fixed.only_uses(self, zeros: u64, ones: u64) -> Bool {
+  @mask & ~@bits & ~zeros == 0 and @bits & ~ones == 0
+}
+
+// A cover that still matches once a word's one-way bits are turned against it doesn't fix those
+// bits, so it matched the word before.
+proof fn one_way_bits_are_free(
+  region: Fixed,
+  covers: [Fixed],
+  zeros: u64,
+  ones: u64,
+  one_way: u64,
+) {
+  require one_way == (zeros ^ ones) & ~region.mask
+  require every cover in covers { cover.only_uses(zeros, ones) }
+  claim if is_all_covered(region.narrowed(one_way, zeros), covers) {
+    is_all_covered(region, covers)
+  }
+
+  if is_all_covered(region.narrowed(one_way, zeros), covers) {
+    prove every word: u64 {
+      if region.matches(word) { is_covered(word, covers) }
+    } by {
+      spec turned = (word & ~one_way) | (zeros & one_way)
+      prove region.narrowed(one_way, zeros).matches(turned)
+      prove is_covered(turned, covers)
+      prove every cover in covers {
+        if cover.matches(turned) { cover.matches(word) }
+      }
+    }
+  }
+}
+
+proof fn halves_make_the_whole(region: Fixed, open: u64, side: u64, word: u64) {
+  require open & region.mask == 0
+
+  spec lowest = open & ~(open -% 1)
+  claim region.matches(word)
+    == (region.narrowed(lowest, ~side).matches(word)
+      or region.narrowed(lowest, side).matches(word)) by bits
+}
