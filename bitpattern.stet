@@ -4,6 +4,9 @@
 
 pub module
 
+// Patterns and words may come from outside, and mustn't be able to crash the caller.
+must only panic explicitly
+
 import scan
 import ./src/field
 import ./src/notation
