@@ -14,3 +14,12 @@
 5. A special case is always ranked above its general case.
 6. Every reported overlap includes a word that both patterns match.
 7. If my table reports no overlaps, every word that it matches has one winner.
+
+## Other rules
+- The ranking goes by how many bits a pattern fixes, and rows that fix as many keep the table's order.
+- Overlaps are listed by their first row and then their second, and `first` is always the earlier row.
+- Two patterns with the same digits overlap, even if their fields differ.
+- A lookup that fails names the two highest-ranked matches that no other match wins over.
+- A table may be empty, and then matches nothing.
+- The digits 2 to 9 are refused among a pattern's bits.
+- A field is declared at most once. Its brackets list one bit number from 0 to 63 for each of its letters, with no repeats, and the highest is the sign of a signed field. A last `;` is allowed.
