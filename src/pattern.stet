@@ -136,7 +136,15 @@ internal fn bits_above(width: Width) -> u64 { ~(u64.max_value() >> (max_width - 
 internal proof fn fields_are_independent(pattern: Pattern, at: Size, before: u64, after: u64) {
   require at < pattern.fields.size
   require after & ~pattern.fields[at].mask == before & ~pattern.fields[at].mask
-  claim pattern.matches(after) == pattern.matches(before)
+  claim pattern.matches(after) == pattern.matches(before) by {
+    // The field is clear of the digits, and of the zeros above the width.
+    prove pattern.fields[at].mask & pattern.mask == 0
+      and pattern.fields[at].mask & bits_above(pattern.width) == 0
+
+    // So none of those bits changed.
+    prove after & pattern.fixed().mask == before & pattern.fixed().mask
+  }
+
   claim every i, other in pattern.fields {
     if i != at { other.get(after) == other.get(before) }
   } by {
