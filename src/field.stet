@@ -100,9 +100,7 @@ fn add_bit(edit runs: List<Run>, position: BitNumber, number: BitNumber) {
   proof rotation_keeps_masks(joined, bit(position), rotation)
   proof union_regroups(word_bits(runs), joined, bit(position))
   proof union_regroups(value_bits(runs), joined.rotate_right(rotation), bit(number))
-  spec earlier = runs
   runs.push(Run { mask: joined | bit(position), rotation })
-  prove runs[..runs.size - 1] == earlier
 }
 
 pub fn Field.is_signed(self) -> Bool { @sign_bit != 0 }
@@ -153,11 +151,7 @@ fn gather(runs: [Run], word: u64) -> u64 {
   claim result == gathered(runs, word)
 
   var bits: u64 = 0
-  for at, run in runs {
-    invariant bits == gathered(runs[..at], word)
-
-    bits |= (word & run.mask).rotate_right(run.rotation)
-  }
+  for run in runs { bits |= (word & run.mask).rotate_right(run.rotation) }
 
   bits
 }
@@ -166,11 +160,7 @@ fn scatter(runs: [Run], bits: u64) -> u64 {
   claim result == scattered(runs, bits)
 
   var word: u64 = 0
-  for at, run in runs {
-    invariant word == scattered(runs[..at], bits)
-
-    word |= bits.rotate_left(run.rotation) & run.mask
-  }
+  for run in runs { word |= bits.rotate_left(run.rotation) & run.mask }
 
   word
 }

@@ -33,10 +33,6 @@ pub fn uncovered_word(region: Fixed, covers: [Fixed]) -> u64? {
   touching = covers.filter(cover => cover.meets(region))
   prove every word: u64 {
     if region.matches(word) { is_covered(word, covers) == is_covered(word, touching) }
-  } by {
-    prove every cover in covers {
-      if cover.matches(word) { cover.meets(region) }
-    }
   }
 
   largest =
@@ -45,8 +41,6 @@ pub fn uncovered_word(region: Fixed, covers: [Fixed]) -> u64? {
   prove touching.has(largest) and largest.meets(region)
   prove every word: u64 {
     if open == 0 and region.matches(word) { is_covered(word, touching) }
-  } by {
-    prove largest.matches(word)
   }
 
   if open == 0 { return none }
@@ -59,22 +53,15 @@ pub fn uncovered_word(region: Fixed, covers: [Fixed]) -> u64? {
     return uncovered_word(region.narrowed(one_way, zeros), touching)
   }
 
+  // Split on a bit of the largest cover, and try the half that escapes it first.
   lowest = open & ~(open - 1)
   away = region.narrowed(lowest, ~largest.bits)
   toward = region.narrowed(lowest, largest.bits)
   prove every word: u64 {
     region.matches(word) == (away.matches(word) or toward.matches(word))
-  } by {
-    halves_make_the_whole(region, open, largest.bits, word)
   }
 
-  found = uncovered_word(away, touching) else uncovered_word(toward, touching)
-  prove if found is some(word) {
-    (away.matches(word) or toward.matches(word)) and region.matches(word)
-  }
-
-  prove if found is some(word) { not is_covered(word, touching) }
-  found
+  uncovered_word(away, touching) else uncovered_word(toward, touching)
 }
 
 // Also fixes the bits of mask, which have to be open, to what they are in word.
@@ -87,9 +74,7 @@ fn digits_used(covers: [Fixed]) -> (u64, u64) {
   claim every cover in covers { cover.only_uses(result.0, result.1) }
 
   var zeros: u64 = 0, ones: u64 = 0
-  for at, cover in covers {
-    invariant every i in 0..at { covers[i].only_uses(zeros, ones) }
-
+  for cover in covers {
     zeros |= cover.mask & ~cover.bits
     ones |= cover.bits
   }

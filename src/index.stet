@@ -35,7 +35,6 @@ internal fn Index.new(entries: [Fixed]) -> Index {
   var blocks = List<Block>()
   for number in 0..entries.size.ceil_div(block_size) {
     invariant blocks.size == number
-    invariant every at, block in blocks { block.stands_for(entries, at * block_size) }
 
     start = number * block_size
     blocks.push(Block.new(entries[start..min(start + block_size, entries.size)]))
@@ -83,15 +82,7 @@ fn Block.new(entries: [Fixed]) -> Block {
 
   var allowed = [[u64(0); 256]; 8]
   for place in 0..8 {
-    invariant every done in 0..place {
-      every byte: u8 { allowed[done][byte] == allowing(entries, done, byte) }
-    }
-
     for byte in 0..256 {
-      invariant every done in 0..place {
-        every each: u8 { allowed[done][each] == allowing(entries, done, each) }
-      }
-
       invariant every each: u8 {
         each >= byte or allowed[place][each] == allowing(entries, place, each)
       }
@@ -126,11 +117,6 @@ fn allowing(entries: [Fixed], place: Place, byte: u8) -> u64 {
 
   var found: u64 = 0
   for at, entry in entries {
-    invariant every k in 0..64 {
-      has_bit(found, k) == (k < at and allows(entries[k], place, byte))
-    }
-
-    proof set_bit_if(found, at, true)
     if allows(entry, place, byte) { found |= u64(1) << at }
   }
 

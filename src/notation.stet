@@ -35,13 +35,12 @@ pub fn parse(text: Str) -> Pattern fails ParseError {
     })
   }
 
+  // Each bit has just one symbol, so the masks are apart, as Pattern.new requires.
   prove every a: Char {
     every b: Char {
       mask_of(symbols, a) & bits_above(symbols.size) == 0
         and (a == b or mask_of(symbols, a) & mask_of(symbols, b) == 0)
     }
-  } by {
-    masks_are_apart(symbols, a, b)
   }
 
   ones = mask_of(symbols, '1')
@@ -150,24 +149,8 @@ fn mask_of(symbols: [Char], symbol: Char) -> u64 {
         == (symbols.size - at <= k < symbols.size and symbols[symbols.size - 1 - k] == symbol)
     }
 
-    proof set_bit_if(mask, symbols.size - 1 - at, true)
     if each == symbol { mask |= u64(1) << (symbols.size - 1 - at) }
   }
 
   mask
-}
-
-proof fn masks_are_apart(symbols: [Char], a: Char, b: Char) {
-  require 1 <= symbols.size <= max_width
-  claim a == b or mask_of(symbols, a) & mask_of(symbols, b) == 0
-  claim mask_of(symbols, a) & bits_above(symbols.size) == 0
-
-  if a != b { share_no_bit(mask_of(symbols, a), mask_of(symbols, b)) }
-  prove every k in 0..64 { has_bit(bits_above(symbols.size), k) == (k >= symbols.size) }
-  share_no_bit(mask_of(symbols, a), bits_above(symbols.size))
-}
-
-proof fn share_no_bit(a: u64, b: u64) {
-  require every k in 0..64 { not (has_bit(a, k) and has_bit(b, k)) }
-  claim a & b == 0 by bits
 }

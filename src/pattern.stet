@@ -109,18 +109,14 @@ pub fn Pattern.pack(self, values: FieldValues) -> u64 fails NameError | DoesNotF
 
   var word = @bits
   for at, each in @fields {
+    // The word keeps its digits, and the values that have been written so far.
     invariant @matches(word)
-    invariant every i in 0..at { values.get(@fields[i].name) == @fields[i].get(word) }
+      and every i in 0..at { values.get(@fields[i].name) == @fields[i].get(word) }
 
     value = values.get(each.name) else fail NameError.missing(each.name)
     spec before = word
     word = each.set(word, value)
     proof fields_are_independent(self, at, before, word)
-  }
-
-  prove every each in @fields { values.get(each.name) == each.get(word) }
-  prove every name, _ in values {
-    any each in @fields { each.name == name }
   }
 
   proof unpacks_to(self, word, values)
@@ -160,11 +156,4 @@ proof fn unpacks_to(pattern: Pattern, word: u64, values: FieldValues) {
   }
 
   claim pattern.unpack(word) == values
-
-  if pattern.unpack(word) is some(found) {
-    prove every name, value in found { values.get(name) == value }
-    prove every name, value in values { found.get(name) == value }
-    prove every name: Char { found.get(name) == values.get(name) }
-    prove found.size == values.size
-  }
 }

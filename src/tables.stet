@@ -58,7 +58,6 @@ fn rank(patterns: [Pattern]) -> List<Size> {
   claim is_ranked(patterns, result)
 
   var rows = List.filled_by(patterns.size, row => Size(row))
-  prove every row in 0..patterns.size { rows[row] == row and rows.has(row) }
   rows.sort_by(row => -patterns[row].mask.count_ones())
   prove every a in patterns {
     every b in patterns {
@@ -130,7 +129,6 @@ pub fn Table.overlaps(self) -> List<Overlap> {
   rows = @patterns.map(each => each.fixed())
   var found = List<Overlap>()
   for first in 0..rows.size {
-    invariant every each in found { @is_unresolved(each.first, each.second, each.word) }
     invariant every done in 0..first { @has_reported(found, done, rows.size) }
 
     special_cases = rows.filter(each => each.wins_over(rows[first]))

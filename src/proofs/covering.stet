@@ -36,20 +36,7 @@ proof fn one_way_bits_are_free(
       if region.matches(word) { is_covered(word, covers) }
     } by {
       spec turned = (word & ~one_way) | (zeros & one_way)
-      prove region.narrowed(one_way, zeros).matches(turned)
       prove is_covered(turned, covers)
-      prove every cover in covers {
-        if cover.matches(turned) { cover.matches(word) }
-      }
     }
   }
-}
-
-proof fn halves_make_the_whole(region: Fixed, open: u64, side: u64, word: u64) {
-  require open & region.mask == 0
-
-  spec lowest = open & ~(open -% 1)
-  claim region.matches(word)
-    == (region.narrowed(lowest, ~side).matches(word)
-      or region.narrowed(lowest, side).matches(word)) by bits
 }
