@@ -4,8 +4,10 @@
 
 pub module
 
-// Patterns and words may come from outside, and mustn't be able to crash the caller.
+// Patterns and words may come from outside, so every guard is proved to pass, and every loop to
+// end.
 must only panic explicitly
+must terminate
 
 import scan
 import ./src/field

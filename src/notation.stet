@@ -86,6 +86,8 @@ fn read_declarations(edit input: Scanner, symbols: [Char]) -> Map<Char, Declarat
 
 // The input is at the field's letter.
 fn read_declaration(edit input: Scanner) -> Declaration fails ParseError {
+  claim input.remaining() <= (old input).remaining()
+
   offset = input.offset()
   _ = input.next()
   input.expect_token("=")
@@ -103,6 +105,8 @@ fn read_declaration(edit input: Scanner) -> Declaration fails ParseError {
 
 // Reads what follows the opening bracket of a list such as "[12|10:5]".
 fn read_order(edit input: Scanner) -> List<BitNumber> fails ParseError {
+  claim input.remaining() <= (old input).remaining()
+
   var order = List<BitNumber>()
   loop {
     first = read_bit_number(edit input)
@@ -119,6 +123,8 @@ fn read_order(edit input: Scanner) -> List<BitNumber> fails ParseError {
 }
 
 fn read_bit_number(edit input: Scanner) -> BitNumber fails ParseError {
+  claim input.remaining() <= (old input).remaining()
+
   _ = input.skip_to_token()
   start = input.offset()
   if input.eat_while(digits).to_int() is some(number) and 0 <= number < max_width { return number }
