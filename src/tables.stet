@@ -15,6 +15,7 @@ pub type Table {
 }
   claim every each in @patterns { each.width == @patterns[0].width }
   claim is_ranked(@patterns, @ranking)
+  claim is_sorted_by_digits(@patterns, @ranking)
   claim every word: u64 {
     every position: Size {
       @index.accepts(word, position)
@@ -56,6 +57,7 @@ pub fn Table.new(take patterns: List<Pattern>) -> Table fails MixedWidths {
 
 fn rank(patterns: [Pattern]) -> List<Size> {
   claim is_ranked(patterns, result)
+  claim is_sorted_by_digits(patterns, result)
 
   var rows = List.filled_by(patterns.size, row => Size(row))
   rows.sort_by(row => -patterns[row].mask.count_ones())
@@ -185,6 +187,17 @@ spec fn is_ranked(patterns: [Pattern], ranking: [Size]) -> Bool {
         ranking[i] != ranking[j] and not patterns[ranking[j]].wins_over(patterns[ranking[i]])
       }
     }
+}
+
+// Rows that fix more bits come first, and those that fix as many keep the table's order.
+spec fn is_sorted_by_digits(patterns: [Pattern], ranking: [Size]) -> Bool {
+  (every row in ranking { row < patterns.size }) and every j in 0..ranking.size {
+    every i in 0..j {
+      above = patterns[ranking[i]].mask.count_ones()
+      below = patterns[ranking[j]].mask.count_ones()
+      above > below or above == below and ranking[i] < ranking[j]
+    }
+  }
 }
 
 // The row matches the word, and wins over every other row that does.

@@ -22,6 +22,18 @@ fn wins(special: Str, general: Str) -> Bool {
   special.count("x") < general.count("x")
 }
 
+// The rows with no x, then those with one, and so on.
+fn ranking(texts: [Text]) -> List<Size> {
+  var rows = List<Size>()
+  for ignored in 0..=64 {
+    for row, text in texts {
+      if text.count("x") == ignored { rows.push(row) }
+    }
+  }
+
+  rows
+}
+
 fn matching_rows(texts: [Text], word: u64) -> List<Size> {
   List.filled_by(texts.size, row => Size(row)).filter(row => matches(texts[row], word))
 }
@@ -102,4 +114,13 @@ test "long tables of wide patterns have the model's winners too" {
   texts = random_texts(edit rng, count, size)
   actual = Table.new(texts.map(text => parse(text)))
   for pattern in actual.patterns { check_lookup(texts, actual, pattern.bits) }
+}
+
+// A sort may treat short and long lists differently, so this goes well past where it would switch.
+test "a table of any length has the model's ranking" (seed: u64) {
+  var rng = random.new(seed)
+  for count in [rng.below(20), 20 + rng.below(50), 300] {
+    texts = random_texts(edit rng, count, [width, 64][rng.below(2)])
+    expect Table.new(texts.map(text => parse(text))).ranking == ranking(texts)
+  }
 }
