@@ -73,7 +73,8 @@ fn rank(patterns: [Pattern]) -> List<Size> {
 }
 
 // Returns the row that matches the word and wins over all the others that do, or none if nothing
-// matches. If there are matches but no winner, it fails with two that nothing wins over.
+// matches. If there are matches but no winner, it fails with the two highest-ranked that no
+// other match wins over.
 pub fn Table.lookup(self, word: u64) -> Size? fails Overlap {
   claim if succeeds and result is some(row) { @is_winner(row, word) }
   claim if succeeds and result is none {
@@ -83,6 +84,8 @@ pub fn Table.lookup(self, word: u64) -> Size? fails Overlap {
   claim if fails Overlap(tie) {
     tie.word == word and @is_unresolved(tie.first, tie.second, word)
   }
+
+  claim if fails Overlap(tie) { @are_top_contenders(tie.first, tie.second, word) }
 
   var position = try @index.next_match(word, 0)
   leader = @ranking[position]
@@ -101,6 +104,24 @@ pub fn Table.lookup(self, word: u64) -> Size? fails Overlap {
 
     rival = @ranking[next]
     if not @patterns[leader].wins_over(@patterns[rival]) {
+      // Each match that's above the rival is the leader, or loses to it.
+      prove every at in 0..next {
+        @ranking[at] == leader or not @is_contender(@ranking[at], word)
+      }
+
+      prove @is_contender(leader, word)
+      prove every at, row in @ranking {
+        not (@patterns[row].matches(word) and @patterns[row].wins_over(@patterns[rival]))
+      } by {
+        winning_is_transitive(@patterns[leader], @patterns[row], @patterns[rival])
+        cases at < next
+      }
+
+      prove @is_contender(rival, word)
+      prove every at, row in @ranking {
+        if row == leader or row == rival { at <= next }
+      }
+
       fail Overlap { first: min(leader, rival), second: max(leader, rival), word }
     }
 
@@ -207,6 +228,23 @@ pub spec fn Table.is_winner(self, row: Int, word: u64) -> Bool {
   }
 }
 
+// The row matches the word, and no other row that does wins over it.
+pub spec fn Table.is_contender(self, row: Int, word: u64) -> Bool {
+  0 <= row < @patterns.size and @patterns[row].matches(word) and every other in @patterns {
+    not (other.matches(word) and other.wins_over(@patterns[row]))
+  }
+}
+
+// Both rows are contenders for the word, and no third contender is ranked above either.
+pub spec fn Table.are_top_contenders(self, a: Int, b: Int, word: u64) -> Bool {
+  @is_contender(a, word) and @is_contender(b, word) and every j, lower in @ranking {
+    every i in 0..j {
+      higher = @ranking[i]
+      if (lower == a or lower == b) and @is_contender(higher, word) { higher == a or higher == b }
+    }
+  }
+}
+
 // Both rows match the word, neither wins over the other, and no row that matches it wins over both.
 pub spec fn Table.is_unresolved(self, first: Int, second: Int, word: u64) -> Bool {
   if not (0 <= first < second < @patterns.size) { return false }
@@ -241,6 +279,10 @@ pub spec fn Table.has_reported(self, found: [Overlap], first: Int, end: Int) -> 
       }
     }
   }
+}
+
+proof fn winning_is_transitive(a: Pattern, b: Pattern, c: Pattern) {
+  claim if a.wins_over(b) and b.wins_over(c) { a.wins_over(c) }
 }
 
 proof fn superset_has_more_ones(more: u64, fewer: u64) {

@@ -20,6 +20,14 @@ test "fixing more bits doesn't win if they aren't the same bits" {
   }
 }
 
+test "a failed lookup names the two highest-ranked matches that nothing wins over" {
+  // Row 2 is ranked second, but loses to row 4. Rows 0 and 1 are unbeaten too, but ranked lower.
+  crossing = table_of(["xxxxxx1", "xxxxx1x", "11xxxxx", "xxx11xx", "111xxxx"])
+  expect crossing.ranking == [4, 2, 3, 0, 1]
+  expect crossing.lookup(0b111_1111) fails Overlap { first: 3, second: 4, .. }
+  expect crossing.lookup(0b111_0011) fails Overlap { first: 0, second: 4, .. }
+}
+
 test "neither of two patterns with the same digits wins" {
   expect table_of(["1aa", "1xx"]).lookup(0b101) fails Overlap { first: 0, second: 1, word: 0b101 }
 }

@@ -35,7 +35,7 @@ fn ranking(texts: [Text]) -> List<Size> {
 }
 
 fn matching_rows(texts: [Text], word: u64) -> List<Size> {
-  List.filled_by(texts.size, row => Size(row)).filter(row => matches(texts[row], word))
+  ranking(texts).filter(row => matches(texts[row], word))
 }
 
 fn is_unresolved(texts: [Text], overlap: Overlap) -> Bool {
@@ -63,16 +63,14 @@ fn random_texts(edit rng: random.Rng, count: Int, size: Int) -> List<Text> {
 
 fn check_lookup(texts: [Text], actual: Table, word: u64) {
   rows = matching_rows(texts, word)
-  expect actual.matching(word) == actual.ranking.filter(row => rows.has(row))
+  expect actual.matching(word) == rows
 
   winner =
     rows.first_where(row => rows.all(other => other == row or wins(texts[row], texts[other])))
   found = actual.lookup(word) catch tie {
     expect winner is none and tie.word == word and tie.first < tie.second
-    expect rows.has(tie.first) and rows.has(tie.second)
-    expect not rows.any(
-      row => wins(texts[row], texts[tie.first]) or wins(texts[row], texts[tie.second])
-    )
+    unbeaten = rows.filter(row => not rows.any(other => wins(texts[other], texts[row])))
+    expect unbeaten.first_items(2).sorted() == [tie.first, tie.second]
     return
   }
 
