@@ -133,12 +133,26 @@ pub fn Table.lookup(self, word: u64) -> Size? fails Overlap {
 
 // Returns every row that matches the word, in the order of the ranking.
 pub fn Table.matching(self, word: u64) -> List<Size> {
+  claim result == @ranking.filter(row => @patterns[row].matches(word))
+
   var rows = List<Size>(), start: Size = 0
   while @index.next_match(word, start) is some(position) {
+    invariant start <= @ranking.size
+    invariant rows == @ranking[..start].filter(row => @patterns[row].matches(word))
+
+    prove every at in start..position { not @patterns[@ranking[at]].matches(word) }
+    prove @ranking[start..position].filter(row => @patterns[row].matches(word)) == []
+    prove @ranking[..position] == @ranking[..start] + @ranking[start..position]
+    prove rows == @ranking[..position].filter(row => @patterns[row].matches(word))
+    prove @patterns[@ranking[position]].matches(word)
     rows.push(@ranking[position])
     start = position + 1
   }
 
+  // Nothing matches after the last row that was found.
+  prove every at in start..@ranking.size { not @patterns[@ranking[at]].matches(word) }
+  prove @ranking[start..].filter(row => @patterns[row].matches(word)) == []
+  prove @ranking == @ranking[..start] + @ranking[start..]
   rows
 }
 
@@ -148,17 +162,21 @@ pub fn Table.matching(self, word: u64) -> List<Size> {
 pub fn Table.overlaps(self) -> List<Overlap> {
   claim every each in result { @is_unresolved(each.first, each.second, each.word) }
   claim every first in 0..@patterns.size { @has_reported(result, first, @patterns.size) }
+  claim is_in_table_order(result)
 
   rows = @patterns.map(each => each.fixed())
   var found = List<Overlap>()
   for first in 0..rows.size {
     invariant every done in 0..first { @has_reported(found, done, rows.size) }
+    invariant is_in_table_order(found) and every each in found { each.first < first }
 
     special_cases = rows.filter(each => each.wins_over(rows[first]))
     for second in first + 1..rows.size {
       invariant every each in found { @is_unresolved(each.first, each.second, each.word) }
       invariant every done in 0..first { @has_reported(found, done, rows.size) }
       invariant @has_reported(found, first, second)
+      invariant is_in_table_order(found)
+      invariant every each in found { (each.first, each.second) < (first, second) }
 
       prove every word: u64 {
         @is_unresolved(first, second, word) == is_contested(rows[first], rows[second], rows, word)
@@ -277,6 +295,15 @@ pub spec fn Table.has_reported(self, found: [Overlap], first: Int, end: Int) -> 
       if @is_unresolved(first, second, word) {
         any each in found { each.first == first and each.second == second }
       }
+    }
+  }
+}
+
+// By first row and then by second, with no pair listed twice.
+pub spec fn is_in_table_order(found: [Overlap]) -> Bool {
+  every j, later in found {
+    every earlier in found[..j] {
+      (earlier.first, earlier.second) < (later.first, later.second)
     }
   }
 }
