@@ -68,7 +68,7 @@ In bench/main.stet, reading a field takes about 5 ns. A lookup takes about 20 ns
 - A lookup returns a row exactly when that row matches and wins over every other match. It returns none only if nothing matches.
 - Every reported overlap includes a word that both patterns match, and that has no winner.
 - Every unresolved overlap is reported. If there are none, no lookup fails.
-- No index, shift or sum in the package's own code can panic, and every loop ends. That assumes what Stet's libraries claim of themselves.
+- No call panics, short of running out of memory, and every call ends. That doesn't say how soon (see Speed). The one recursion, in `overlaps`, is at most 65 calls deep, and the caller has to leave that much stack.
 
 ## What's only tested
 - That a pattern's text is read as described above: which bits are fixed, which belong to each field, their order and their sign. Tests compare that with a model that moves one bit at a time, and with RISC-V words from LLVM's assembler.

@@ -4,9 +4,9 @@
 
 pub module
 
-// Patterns and words may come from outside, so every guard is proved to pass, and every loop to
-// end.
-must only panic explicitly
+// Patterns and words may come from outside, so every guard is proved to pass, every loop to end,
+// and the stack to be bounded.
+must not panic
 must terminate
 
 import scan

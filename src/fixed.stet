@@ -2,6 +2,8 @@
 
 part proofs/covering
 
+pub type BitCount = Int where 0 <= it <= 64
+
 // The words whose bits under mask are the same as bits.
 pub data Fixed { mask: u64, bits: u64 } where bits & ~mask == 0
 
@@ -22,11 +24,12 @@ pub fn Fixed.intersection(self, other: Fixed) -> Fixed? {
 
 // Returns a word that matches region and none of the covers, or none if they leave no such word.
 //
-// This is as hard as SAT, so it's the same search as DPLL.
-// allow(deep-input): each level fixes at least one more of a word's 64 bits.
-pub fn uncovered_word(region: Fixed, covers: [Fixed]) -> u64? {
-  decreases ~region.mask
-  claim terminates
+// This is as hard as SAT, so it's the same search as DPLL. Each level fixes at least one more of a
+// word's 64 bits. levels_left never cuts the search short, and only shows that the stack is
+// bounded.
+pub fn uncovered_word(region: Fixed, covers: [Fixed], levels_left: BitCount = 64) -> u64? {
+  proved require region.open_count() <= levels_left
+  decreases levels_left
   claim if result is some(word) { region.matches(word) and not is_covered(word, covers) }
   claim if result is none { is_all_covered(region, covers) }
 
@@ -50,19 +53,21 @@ pub fn uncovered_word(region: Fixed, covers: [Fixed]) -> u64? {
   one_way = (zeros ^ ones) & ~region.mask
   proof one_way_bits_are_free(region, touching, zeros, ones, one_way)
   if one_way != 0 {
-    return uncovered_word(region.narrowed(one_way, zeros), touching)
+    proof narrowing_stays_inside(region, one_way, zeros)
+    return uncovered_word(region.narrowed(one_way, zeros), touching, levels_left - 1)
   }
 
   // Split on a bit of the largest cover, and try the half that escapes it first.
   lowest = open & ~(open - 1)
   away = region.narrowed(lowest, ~largest.bits)
   toward = region.narrowed(lowest, largest.bits)
-  prove every word: u64 {
-    region.matches(word) == (away.matches(word) or toward.matches(word))
-  }
-
-  uncovered_word(away, touching) else uncovered_word(toward, touching)
+  proof halves_make_up_region(region, open, largest.bits, away, toward)
+  uncovered_word(away, touching, levels_left - 1)
+    else uncovered_word(toward, touching, levels_left - 1)
 }
+
+// How many of a word's bits aren't fixed.
+pub spec fn Fixed.open_count(self) -> Int { (~@mask).count_ones() }
 
 // Also fixes the bits of mask, which have to be open, to what they are in word.
 fn Fixed.narrowed(self, mask: u64, word: u64) -> Fixed {

@@ -45,7 +45,10 @@ internal fn Index.new(entries: [Fixed]) -> Index {
 
 // Returns the first position, from start on, whose entry matches the word.
 internal fn Index.next_match(self, word: u64, start: Size) -> Size? {
-  claim if result is some(position) { position >= start and @accepts(word, position) }
+  // This stands alone so that a plain check, such as `stet add`'s, sees that callers' loops end.
+  claim if result is some(position) { position >= start }
+
+  claim if result is some(position) { @accepts(word, position) }
   claim every skipped: Size {
     if skipped >= start and @accepts(word, skipped) {
       result is some(position) and position <= skipped

@@ -40,3 +40,23 @@ proof fn one_way_bits_are_free(
     }
   }
 }
+
+proof fn narrowing_stays_inside(region: Fixed, mask: u64, bits: u64) {
+  require mask != 0, mask & region.mask == 0
+
+  spec inside = region.narrowed(mask, bits)
+  claim 0 <= inside.open_count() < region.open_count() by bits
+  claim every word: u64 {
+    if inside.matches(word) { region.matches(word) }
+  }
+}
+
+proof fn halves_make_up_region(region: Fixed, open: u64, bits: u64, away: Fixed, toward: Fixed) {
+  require open != 0, open & region.mask == 0
+  require away == region.narrowed(open & ~(open - 1), ~bits)
+  require toward == region.narrowed(open & ~(open - 1), bits)
+  claim 0 <= away.open_count() < region.open_count() and toward.mask == away.mask by bits
+  claim every word: u64 {
+    region.matches(word) == (away.matches(word) or toward.matches(word))
+  }
+}
