@@ -1,0 +1,135 @@
+// A plain model of a pattern, which moves one bit at a time, and random texts that spell one.
+
+import bitpattern { FieldValues, Value }
+import random
+
+pub const letters = "abcdefghijklmnopqrstuvwyzABCDEFGHIJKLMNOPQRSTUVWXYZ"
+
+// For each of a field's letters, from left to right, order has the bit of the value that it holds.
+pub data Layout { is_signed: Bool, order: List<Int> }
+
+// The layouts are in the order that their letters first appear.
+pub data Model { symbols: List<Char>, layouts: Map<Char, Layout>, text: Text }
+
+pub fn left_to_right(size: Int) -> List<Int> { List.filled_by(size, i => size - 1 - i) }
+
+pub fn random_model(edit rng: random.Rng, width: Int) -> Model {
+  symbols = random_symbols(edit rng, width)
+  var layouts = Map<Char, Layout>(), declarations = List<Text>()
+  for name in symbols {
+    if "01x".char_list().has(name) or layouts.has(name) { continue }
+    size = symbols.count(symbol => symbol == name)
+    is_signed = rng.below(2) == 0
+    is_reordered = rng.below(2) == 0
+    order = if is_reordered { random_order(edit rng, size) } else { left_to_right(size) }
+    var tokens: List<Text> = [";", "{name}", "="]
+    if is_signed { tokens.push("signed") }
+    if is_reordered { tokens.append(order_tokens(edit rng, order)) }
+    if is_signed or is_reordered { declarations.push(spaced(edit rng, tokens, blanks)) }
+    layouts[name] = Layout { is_signed, order }
+  }
+
+  rng.shuffle(edit declarations)
+  if rng.below(4) == 0 { declarations.push(spaced(edit rng, [";"], blanks)) }
+  bits = spaced(edit rng, symbols.map(symbol => "{symbol}"), blanks + "___\u{b}\u{a0}\u{3000}")
+  Model { symbols, layouts, text: bits + declarations.join("") }
+}
+
+const blanks = "    \t\r\n\u{c}"
+
+// Some patterns have one long field, and others have dozens of short ones.
+fn random_symbols(edit rng: random.Rng, width: Int) -> List<Char> {
+  var alphabet = letters.char_list()
+  rng.shuffle(edit alphabet)
+  for symbol in "01x".chars { alphabet.insert(1 + rng.below(5), symbol) }
+  variety = 1 + rng.below([6, 6, alphabet.size][rng.below(3)])
+  List.filled_by(width, _ => alphabet[rng.below(variety)])
+}
+
+// Cuts a stretch of bit numbers into runs that count up or down, and shuffles the runs.
+fn random_order(edit rng: random.Rng, size: Int) -> List<Int> {
+  span = [size, min(size + 1, 64), 64][rng.below(3)]
+  longest = [1, 4, 64][rng.below(3)]
+  var runs = List<List<Int>>(), start = 0
+  while start < span {
+    end = min(start + 1 + rng.below(longest), span)
+    run = List.filled_by(end - start, i => start + i)
+    runs.push(if rng.below(2) == 0 { run } else { run.reversed() })
+    start = end
+  }
+
+  rng.shuffle(edit runs)
+  runs.flat_map(run => run).first_items(size)
+}
+
+// Writes most runs as ranges, and the odd single bit as one too.
+fn order_tokens(edit rng: random.Rng, order: [Int]) -> List<Text> {
+  var tokens = List<Text>(), start = 0
+  while start < order.size {
+    step = [1, -1][rng.below(2)]
+    var last = start
+    while order.get(last + 1) == order[last] + step and rng.below(20) != 0 { last += 1 }
+    tokens.push(if start == 0 { "[" } else { "|" })
+    tokens.push(order[start].zero_pad(1 + rng.below(3)))
+    if last > start or rng.below(8) == 0 { tokens.append([":", "{order[last]}"]) }
+    start = last + 1
+  }
+
+  tokens.push("]")
+  tokens
+}
+
+// Joins the tokens, with a few of the fillers before, between and after them.
+fn spaced(edit rng: random.Rng, tokens: [Text], fillers: Str) -> Text {
+  choices = fillers.char_list()
+  var text = ""
+  for at in 0..=tokens.size {
+    while rng.below(4) == 0 { text.push_char(choices[rng.below(choices.size)]) }
+    if at < tokens.size { text.add(tokens[at]) }
+  }
+
+  text
+}
+
+// The word's bits under one symbol, from left to right.
+fn Model.bits_under(self, symbol: Char, word: u64) -> List<Bool> {
+  var bits = List<Bool>()
+  for at, digit in word.to_radix(2, @symbols.size).char_list() {
+    if @symbols[at] == symbol { bits.push(digit == '1') }
+  }
+
+  bits
+}
+
+pub fn Model.unpack(self, word: u64) -> FieldValues? {
+  if @bits_under('0', word).has(true) or @bits_under('1', word).has(false) { return none }
+  var values = FieldValues()
+  for name, layout in @layouts {
+    var value: Value = 0
+    for at, is_set in @bits_under(name, word) {
+      weight = Value(u64(2).pow(layout.order[at]))
+      is_sign = layout.is_signed and layout.order[at] == layout.order.max()
+      if is_set {
+        value += if is_sign { -weight } else { weight }
+      }
+    }
+
+    values[name] = value
+  }
+
+  values
+}
+
+// A word that matches, and whose ignored bits are 0.
+pub fn Model.random_word(self, edit rng: random.Rng) -> u64 {
+  var word: u64 = 0
+  for symbol in @symbols {
+    word = word * 2 + u64(match symbol {
+      '0' | 'x' => 0
+      '1' => 1
+      else => rng.below(2)
+    })
+  }
+
+  word
+}
