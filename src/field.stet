@@ -1,6 +1,6 @@
 // A field is a number whose bits are kept in some of a word's bits, in any order.
 
-part proofs/runs
+part proofs/runs, proofs/weights
 
 // A field may hold any u64 or any Int, and this is the one type that has room for both.
 pub type Value = i128
@@ -55,13 +55,20 @@ DoesNotFit is Shown {
 // For each bit of mask, from the highest down, order says which bit of the value it holds.
 internal fn Field.new(name: Char, mask: u64, order: [BitNumber], is_signed: Bool) -> Field
     fails OrderError {
+  spec positions = positions_of(mask)
+  claim succeeds == (order.size == positions.size and has_no_repeats(order))
   claim if succeeds { result.name == name and result.mask == mask }
+  claim if succeeds and mask != 0 { result.has_layout(positions, order, is_signed) }
 
   var runs = List<Run>(), unplaced = mask, value_mask: u64 = 0
-  for number in order {
+  for at, number in order {
     invariant are_apart(runs) and value_mask == value_bits(runs)
     invariant word_bits(runs) == mask & ~unplaced and unplaced & ~mask == 0
+    invariant at <= positions.size and positions_of(unplaced) == positions[at..]
+    invariant value_mask == mask_with(order[..at]) and has_no_repeats(order[..at])
+    invariant every word: u64 { gathered(runs, word) == placed(word, positions, order[..at]) }
 
+    proof mask_has_its_numbers(order[..at])
     if unplaced == 0 { fail :too_many_bits }
     if value_mask & bit(number) != 0 { fail :repeated_bit(number) }
     position = unplaced.bit_width() - 1
@@ -71,6 +78,14 @@ internal fn Field.new(name: Char, mask: u64, order: [BitNumber], is_signed: Bool
   }
 
   if unplaced != 0 { fail :too_few_bits }
+  proof mask_has_its_numbers(order)
+  prove every word: u64 {
+    decode(placed(word, positions, order), if is_signed { highest_bit(value_mask) } else { 0 })
+      == value_of(word, positions, order, is_signed)
+  } by {
+    placed_bits_add_up(word, positions, order, is_signed)
+  }
+
   Field {
     name,
     mask,
@@ -87,6 +102,9 @@ fn add_bit(edit runs: List<Run>, position: BitNumber, number: BitNumber) {
   claim are_apart(runs)
   claim word_bits(runs) == word_bits(old runs) | bit(position)
   claim value_bits(runs) == value_bits(old runs) | bit(number)
+  claim every word: u64 {
+    gathered(runs, word) == gathered(old runs, word) | moved_bit(word, position, number)
+  }
 
   rotation = (position - number).floor_mod(64)
   proof rotation_moves_bit(position, number, rotation)
@@ -100,6 +118,17 @@ fn add_bit(edit runs: List<Run>, position: BitNumber, number: BitNumber) {
   proof rotation_keeps_masks(joined, bit(position), rotation)
   proof union_regroups(word_bits(runs), joined, bit(position))
   proof union_regroups(value_bits(runs), joined.rotate_right(rotation), bit(number))
+  prove every word: u64 {
+    gathered(old runs, word) == gathered(runs, word) | (word & joined).rotate_right(rotation)
+  }
+
+  prove every word: u64 {
+    gathered(runs, word) | (word & (joined | bit(position))).rotate_right(rotation)
+      == gathered(old runs, word) | moved_bit(word, position, number)
+  } by {
+    run_takes_bit(gathered(runs, word), word, joined, position, number, rotation)
+  }
+
   runs.push(Run { mask: joined | bit(position), rotation })
 }
 
@@ -169,4 +198,42 @@ fn bit(number: BitNumber) -> u64 { u64(1) << number }
 
 fn highest_bit(bits: u64) -> u64 {
   if bits == 0 { 0 } else { bit(bits.bit_width() - 1) }
+}
+
+// The claims above are written in these terms.
+
+// The positions of a mask's bits, from the highest down.
+internal spec fn positions_of(mask: u64) -> [Int] {
+  decreases mask
+  claim (result.size == 0) == (mask == 0)
+
+  if mask == 0 { return [] }
+  position = mask.bit_width() - 1
+  [position] + positions_of(mask & ~bit(position))
+}
+
+pub spec fn has_no_repeats(order: [BitNumber]) -> Bool {
+  every j in 0..order.size {
+    every i in 0..j { order[i] != order[j] }
+  }
+}
+
+// The word's bit at each position holds the bit of the value that order gives for it.
+pub spec fn Field.has_layout(self, positions: [Int], order: [BitNumber], is_signed: Bool) -> Bool {
+  @is_signed() == is_signed
+    and (every k in 0..64 { has_bit(@value_mask, k) == order.has(k) })
+    and every word: u64 { @get(word) == value_of(word, positions, order, is_signed) }
+}
+
+// Adds up the weights of the bits that are set. Bit n of a value weighs 2^n, and the highest bit of
+// a signed one counts as negative.
+pub spec fn value_of(word: u64, positions: [Int], order: [BitNumber], is_signed: Bool) -> Int {
+  range_list(0, min(positions.size, order.size)).sum(i => {
+    if has_bit(word, positions[i]) { weight(order[i], order, is_signed) } else { 0 }
+  })
+}
+
+pub spec fn weight(number: BitNumber, order: [BitNumber], is_signed: Bool) -> Int {
+  is_sign = is_signed and every other in order { other <= number }
+  if is_sign { -(1 << number) } else { 1 << number }
 }
