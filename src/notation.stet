@@ -3,6 +3,7 @@
 import scan { ParseError, Scanner }
 import ./field { BitNumber, Field }
 import ./fixed { Fixed }
+import ./grammar
 import ./pattern { Pattern, Width, bits_above, max_width }
 
 const digits = ascii_set("0123456789")
@@ -12,12 +13,16 @@ const digits = ascii_set("0123456789")
 data Declaration { offset: Size = 0, is_signed: Bool = false, order: List<BitNumber>? = none }
 
 pub fn parse(text: Str) -> Pattern fails ParseError {
+  spec written = grammar.symbols_of(text)
+  claim if succeeds { grammar.are_bits(written) and has_bits(result, written) }
+
   var input = scan.new(text)
-  symbols = read_symbols(edit input)
+  symbols = read_symbols(input.eat_until(';'))
   declarations = read_declarations(edit input, symbols)
 
   var fields = List<Field>()
-  for name in symbols {
+  for at, name in symbols {
+    invariant fields.map(each => each.name) == grammar.field_names(symbols[..at])
     invariant every each in fields {
       is_field_name(each.name) and each.mask == mask_of(symbols, each.name)
     }
@@ -47,12 +52,19 @@ pub fn parse(text: Str) -> Pattern fails ParseError {
   Pattern.new(symbols.size, Fixed { mask: mask_of(symbols, '0') | ones, bits: ones }, fields)
 }
 
-// Returns the digit or letter for each bit, from the highest down.
-fn read_symbols(edit input: Scanner) -> List<Char> fails ParseError {
+// Returns the digit or letter for each bit, from the highest down. bits is where the text starts,
+// so a position in one is the same in the other.
+fn read_symbols(bits: Str) -> List<Char> fails ParseError {
+  spec written = grammar.without_grouping(bits.chars.remaining())
   claim if succeeds { 1 <= result.size <= max_width }
+  claim if succeeds { result == written }
+  claim succeeds == grammar.are_bits(written)
 
-  var symbols = List<Char>()
-  while input.peek() is some(symbol) and symbol != ';' {
+  var input = scan.new(bits), symbols = List<Char>()
+  while input.peek() is some(symbol) {
+    invariant written == symbols + grammar.without_grouping(input.rest.chars.remaining())
+    invariant symbols.is_empty() or grammar.are_bits(symbols)
+
     if symbol is '0' | '1' | 'x' or is_field_name(symbol) {
       if symbols.size >= max_width { fail input.error("a pattern has at most {max_width} bits") }
       symbols.push(symbol)
@@ -159,4 +171,18 @@ fn mask_of(symbols: [Char], symbol: Char) -> u64 {
   }
 
   mask
+}
+
+// The pattern has the width, the digits and the fields that the symbols show.
+pub spec fn has_bits(pattern: Pattern, symbols: [Char]) -> Bool {
+  pattern.width == symbols.size
+    and pattern.fields.map(each => each.name) == grammar.field_names(symbols)
+    and every k in 0..64 {
+      has_bit(pattern.bits, k) == grammar.is_written_as(symbols, k, '1')
+        and has_bit(pattern.mask, k)
+          == (grammar.is_written_as(symbols, k, '0') or grammar.is_written_as(symbols, k, '1'))
+        and every each in pattern.fields {
+          has_bit(each.mask, k) == grammar.is_written_as(symbols, k, each.name)
+        }
+    }
 }
