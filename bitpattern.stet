@@ -11,6 +11,7 @@ must terminate
 
 import scan
 import ./src/field
+import ./src/grammar
 import ./src/notation
 import ./src/pattern
 import ./src/tables
@@ -35,4 +36,9 @@ pub type ParseError = scan.ParseError
 // A field is unsigned and read from left to right, unless a declaration after the bits says
 // otherwise, as in "iiii 01ii; i = signed [6|3:1|5:4]". The brackets say which bit of the value
 // each of the field's letters holds.
-pub fn parse(text: Str) -> Pattern fails ParseError { notation.parse(text) }
+pub fn parse(text: Str) -> Pattern fails ParseError {
+  claim succeeds == grammar.is_pattern(text)
+  claim if succeeds { grammar.describes(text, result) }
+
+  notation.parse(text)
+}

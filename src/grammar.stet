@@ -2,6 +2,79 @@
 // terms, and none of this is ever run. It mustn't share a helper or a constant with the parser, or
 // one slip would change both.
 
+import ./field { BitNumber, Field, has_no_repeats }
+import ./pattern { Pattern }
+
+// The texts that parse accepts.
+pub spec fn is_pattern(text: Str) -> Bool {
+  symbols = symbols_of(text)
+  are_bits(symbols) and declarations(after_bits(text)) is some(all) and every j, declared in all {
+    fits(declared, symbols) and every i in 0..j { all[i].name != declared.name }
+  }
+}
+
+// The pattern is the one that the text spells.
+pub spec fn describes(text: Str, pattern: Pattern) -> Bool {
+  symbols = symbols_of(text)
+  has_bits(pattern, symbols)
+    and declarations(after_bits(text)) is some(all)
+    and every each in pattern.fields { is_as_declared(each, symbols, all) }
+}
+
+// The pattern has the width, the digits and the fields that the symbols show.
+pub spec fn has_bits(pattern: Pattern, symbols: [Char]) -> Bool {
+  pattern.width == symbols.size
+    and pattern.fields.map(each => each.name) == field_names(symbols)
+    and every k in 0..64 {
+      has_bit(pattern.bits, k) == is_written_as(symbols, k, '1')
+        and has_bit(pattern.mask, k)
+          == (is_written_as(symbols, k, '0') or is_written_as(symbols, k, '1'))
+        and every each in pattern.fields {
+          has_bit(each.mask, k) == is_written_as(symbols, k, each.name)
+        }
+    }
+}
+
+// The field reads the bits under its letter with the order and the sign that it's declared with.
+pub spec fn is_as_declared(field: Field, symbols: [Char], all: [Declared]) -> Bool {
+  declared = declared_for(field.name, all)
+  field.has_layout(positions(symbols, field.name), order_of(declared, symbols), declared.is_signed)
+}
+
+// The declaration is of one of the fields, and any list has a different bit for each of its
+// letters.
+pub spec fn fits(declared: Declared, symbols: [Char]) -> Bool {
+  names_a_field(declared.name)
+    and symbols.has(declared.name)
+    and if declared.order is some(order) {
+      order.size == positions(symbols, declared.name).size and has_no_repeats(order)
+    }
+}
+
+// A field is unsigned, unless it's declared otherwise.
+pub spec fn declared_for(name: Char, all: [Declared]) -> Declared {
+  all.first_where(declared => declared.name == name)
+    else Declared { name, is_signed: false, order: none }
+}
+
+// A field is read from left to right, unless it has a list.
+pub spec fn order_of(declared: Declared, symbols: [Char]) -> [BitNumber] {
+  size = positions(symbols, declared.name).size
+  declared.order else if 1 <= size <= 64 { counting(size - 1, 0) } else { [] }
+}
+
+// The positions in a word of the bits that are written as name, from left to right.
+pub spec fn positions(symbols: [Char], name: Char) -> [Int] {
+  claim result.size == symbols.count_of(name)
+
+  first = symbols.first() else return []
+  others = positions(symbols[1..], name)
+  if first == name { [symbols.size - 1] + others } else { others }
+}
+
+// The text from its first semicolon on.
+pub spec fn after_bits(text: Str) -> [u8] { text.bytes[text.cut(';').0.size..] }
+
 // The digit or letter for each bit, from the highest down.
 pub spec fn symbols_of(text: Str) -> [Char] { without_grouping(text.cut(';').0.chars.remaining()) }
 
@@ -33,3 +106,87 @@ pub spec fn field_names(symbols: [Char]) -> [Char] {
   earlier = field_names(symbols[..symbols.size - 1])
   if names_a_field(last) and not earlier.has(last) { earlier + [last] } else { earlier }
 }
+
+// Each rule below reads the start of a text, and returns what it means and the text that's left, or
+// none if the text doesn't follow the rule. ASCII white space may come before any token.
+//
+//     declarations = { ";" declaration } [ ";" ]
+//     declaration  = letter "=" ( "signed" | [ "signed" ] "[" bit_list )
+//     bit_list     = range ( "]" | "|" bit_list )
+//     range        = bit_number [ ":" bit_number ]
+
+pub spec data Declared { name: Char, is_signed: Bool, order: List<BitNumber>? }
+
+pub spec fn declarations(text: [u8]) -> [Declared]? {
+  decreases text.size
+
+  if text.trim_start().is_empty() { return [] }
+  start = (try after(";", text)).trim_start()
+  if start.is_empty() { return [] }
+  (first, rest) = try declaration(start)
+  [first] + try declarations(rest)
+}
+
+// Whether the letter names a field isn't this rule's concern.
+pub spec fn declaration(text: [u8]) -> (Declared, [u8])? {
+  claim if result is some((_, rest)) { rest.size < text.size }
+
+  name = Char(try text.first())
+  value = try after("=", text[1..])
+  is_signed = after("signed", value) is not none
+  unsigned = after("signed", value) else value
+  if after("[", unsigned) is some(opened) {
+    (order, rest) = try bit_list(opened)
+    return (Declared { name, is_signed, order }, rest)
+  }
+
+  if is_signed {
+    (Declared { name, is_signed, order: none }, unsigned.trim_start())
+  } else {
+    none
+  }
+}
+
+pub spec fn bit_list(text: [u8]) -> ([BitNumber], [u8])? {
+  decreases text.size
+  claim if result is some((_, rest)) { rest.size <= text.size }
+
+  (numbers, next) = try range(text)
+  more = after("|", next) else return (numbers, try after("]", next))
+  (others, rest) = try bit_list(more)
+  (numbers + others, rest)
+}
+
+pub spec fn range(text: [u8]) -> ([BitNumber], [u8])? {
+  claim if result is some((_, rest)) { rest.size <= text.size }
+
+  (first, next) = try bit_number(text)
+  more = after(":", next) else return ([first], next.trim_start())
+  (last, rest) = try bit_number(more)
+  (counting(first, last), rest)
+}
+
+// Counts up or down from first to last, and includes both.
+pub spec fn counting(first: BitNumber, last: BitNumber) -> [BitNumber] {
+  decreases (last - first).abs()
+  claim result.size == (last - first).abs() + 1
+  claim every i, number in result {
+    number == if first <= last { first + i } else { first - i }
+  }
+
+  if first == last { return [first] }
+  [first] + counting(if first < last { first + 1 } else { first - 1 }, last)
+}
+
+pub spec fn bit_number(text: [u8]) -> (BitNumber, [u8])? {
+  claim if result is some((_, rest)) { rest.size <= text.size }
+
+  start = text.trim_start()
+  end = start.skip(0, decimal_digits)
+  number = try parsed_int(start[..end])
+  if 0 <= number <= 63 { (number, start[end..]) } else { none }
+}
+
+pub const decimal_digits = ascii_set("0123456789")
+
+pub spec fn after(token: [u8], text: [u8]) -> [u8]? { text.trim_start().strip_prefix(token) }

@@ -1,7 +1,10 @@
 // Reads the text of a pattern. README.md describes the notation.
 
+part proofs/reading
+
+import lemmas
 import scan { ParseError, Scanner }
-import ./field { BitNumber, Field }
+import ./field { BitNumber, Field, has_no_repeats, positions_of }
 import ./fixed { Fixed }
 import ./grammar
 import ./pattern { Pattern, Width, bits_above, max_width }
@@ -13,18 +16,26 @@ const digits = ascii_set("0123456789")
 data Declaration { offset: Size = 0, is_signed: Bool = false, order: List<BitNumber>? = none }
 
 pub fn parse(text: Str) -> Pattern fails ParseError {
-  spec written = grammar.symbols_of(text)
-  claim if succeeds { grammar.are_bits(written) and has_bits(result, written) }
+  claim succeeds == grammar.is_pattern(text)
+  claim if succeeds { grammar.describes(text, result) }
 
   var input = scan.new(text)
   symbols = read_symbols(input.eat_until(';'))
+  spec written = grammar.symbols_of(text)
+  prove input.rest == grammar.after_bits(text) and symbols == written
   declarations = read_declarations(edit input, symbols)
+  spec all = grammar.declarations(grammar.after_bits(text)) else []
 
   var fields = List<Field>()
   for at, name in symbols {
     invariant fields.map(each => each.name) == grammar.field_names(symbols[..at])
     invariant every each in fields {
       is_field_name(each.name) and each.mask == mask_of(symbols, each.name)
+    }
+
+    invariant every each in fields { grammar.is_as_declared(each, written, all) }
+    invariant every each in all {
+      if symbols[..at].has(each.name) { grammar.fits(each, written) }
     }
 
     invariant every i, a in fields {
@@ -34,7 +45,17 @@ pub fn parse(text: Str) -> Pattern fails ParseError {
     if not is_field_name(name) or fields.any(each => each.name == name) { continue }
     declared = declarations.get(name) else Declaration {}
     mask = mask_of(symbols, name)
+    proof mask_has_positions(mask, symbols, name)
     order = declared.order else bit_range(mask.count_ones() - 1, 0)
+    spec meant = grammar.declared_for(name, all)
+    prove declared.says(meant) and meant.name == name
+    prove every each in all {
+      if each.name == name { each == meant }
+    }
+
+    prove order == grammar.order_of(meant, written)
+    prove grammar.fits(meant, written)
+      == (order.size == positions_of(mask).size and has_no_repeats(order))
     fields.push(Field.new(name, mask, order, declared.is_signed) catch problem {
       fail input.error_at(declared.offset, "the declaration of {name} {problem}")
     })
@@ -81,8 +102,35 @@ fn read_symbols(bits: Str) -> List<Char> fails ParseError {
 
 fn read_declarations(edit input: Scanner, symbols: [Char]) -> Map<Char, Declaration>
     fails ParseError {
+  proved require has_no_comments(input)
+  spec expected = grammar.declarations(old input.rest)
+  claim succeeds == (expected is some(all) and are_plausible(all, symbols))
+  claim if succeeds { expected is some(all) and stands_for(result, all) }
+
   var declarations = Map<Char, Declaration>()
+  spec var done = List<grammar.Declared>(), unread = input.rest.bytes
   while input.eat_token(";") and input.skip_to_token() is some(letter) {
+    invariant has_no_comments(input)
+    invariant are_plausible(done, symbols) and stands_for(declarations, done)
+    invariant unread == input.rest
+    invariant match grammar.declarations(unread) {
+      some(others) => expected == done + others
+      none => expected is none
+    }
+
+    spec start = input.rest.bytes
+    prove grammar.after(";", unread) is some(more) and more.trim_start() == start
+    prove start.size > 0 and start[0] == letter
+    spec next = grammar.declaration(start)
+    proof declarations_start_with(unread, start)
+    prove if expected is some(all) {
+      next is some((declared, _))
+        and done.size < all.size
+        and all[done.size] == declared
+        and all[..done.size] == done
+        and declared.name == Char(letter)
+    }
+
     name = Char(letter)
     if not (is_field_name(name) and symbols.has(name)) {
       fail input.error("expected the letter of one of the pattern's fields")
@@ -90,24 +138,54 @@ fn read_declarations(edit input: Scanner, symbols: [Char]) -> Map<Char, Declarat
 
     if declarations.has(name) { fail input.error("field {name} is declared twice") }
     declarations[name] = read_declaration(edit input)
+    spec done += if next is some((declared, _)) { [declared] } else { [] }
+    spec unread = input.rest.bytes
   }
 
-  input.expect_end()
+  prove (grammar.declarations(unread) is none) == (not input.rest.trim_start().is_empty())
+  prove if grammar.declarations(unread) is some(others) { others == [] }
+  prove has_no_comments(input)
+  prove (expected is not none) == input.rest.trim_start().is_empty()
+  prove if expected is some(all) { all == done }
+  read_end(edit input)
   declarations
+}
+
+// This is only here for its claim, since expect_end's own doesn't say when it fails.
+fn read_end(edit input: Scanner) fails ParseError {
+  proved require has_no_comments(input)
+  claim succeeds == (old input).rest.trim_start().is_empty()
+
+  input.expect_end()
 }
 
 // The input is at the field's letter.
 fn read_declaration(edit input: Scanner) -> Declaration fails ParseError {
+  proved require has_no_comments(input) and 0 < input.rest.size and input.rest[0] < 128
+  spec expected = grammar.declaration(old input.rest)
   claim input.remaining() <= (old input).remaining()
+  claim has_no_comments(input)
+  claim succeeds == (expected is some((declared, _)) and (declared.order?.size else 0) <= 64)
+  claim if succeeds {
+    expected is some((declared, rest)) and result.says(declared) and input.rest == rest
+  }
 
   offset = input.offset()
   _ = input.next()
+  prove input.rest == (old input.rest)[1..]
   input.expect_token("=")
+  spec value = input.rest
+  prove grammar.after("=", (old input.rest)[1..]) == value
   is_signed = input.eat_token("signed")
+  spec unsigned = grammar.after("signed", value) else value
+  prove is_signed == (grammar.after("signed", value) is not none)
+  prove input.rest.trim_start() == unsigned.trim_start()
   if input.eat_token("[") {
+    prove grammar.after("[", unsigned) == input.rest
     return Declaration { offset, is_signed, order: read_order(edit input) }
   }
 
+  prove grammar.after("[", unsigned) is none and input.rest == unsigned.trim_start()
   if not is_signed {
     fail input.error("expected signed, or a list of bits such as [3:0|7:4]")
   }
@@ -117,10 +195,24 @@ fn read_declaration(edit input: Scanner) -> Declaration fails ParseError {
 
 // Reads what follows the opening bracket of a list such as "[12|10:5]".
 fn read_order(edit input: Scanner) -> List<BitNumber> fails ParseError {
+  proved require has_no_comments(input)
+  spec expected = grammar.bit_list(old input.rest)
   claim input.remaining() <= (old input).remaining()
+  claim has_no_comments(input)
+  claim succeeds == (expected is some((numbers, _)) and numbers.size <= 64)
+  claim if succeeds {
+    expected is some((numbers, rest)) and result == numbers and input.rest == rest
+  }
 
   var order = List<BitNumber>()
   loop {
+    invariant has_no_comments(input)
+    invariant match grammar.bit_list(input.rest) {
+      some((numbers, rest)) =>
+        expected is some(whole) and whole.0 == order + numbers and whole.1 == rest
+      none => expected is none
+    }
+
     first = read_bit_number(edit input)
     last = if input.eat_token(":") { read_bit_number(edit input) } else { first }
     order.append(bit_range(first, last))
@@ -135,16 +227,30 @@ fn read_order(edit input: Scanner) -> List<BitNumber> fails ParseError {
 }
 
 fn read_bit_number(edit input: Scanner) -> BitNumber fails ParseError {
+  proved require has_no_comments(input)
+  spec expected = grammar.bit_number(old input.rest)
   claim input.remaining() <= (old input).remaining()
+  claim has_no_comments(input)
+  claim succeeds == (expected is not none)
+  claim if succeeds { expected == (result, input.rest) }
 
   _ = input.skip_to_token()
   start = input.offset()
-  if input.eat_while(digits).to_int() is some(number) and 0 <= number < max_width { return number }
+  spec text = input.rest.bytes
+  prove text == (old input.rest).trim_start()
+  prove every byte: u8 { digits.has(byte) == grammar.decimal_digits.has(byte) }
+  spec end = text.skip(0, digits)
+  prove end == text.skip(0, grammar.decimal_digits)
+  written = input.eat_while(digits)
+  prove written == text[..end] and input.rest == text[end..]
+  if written.to_int() is some(number) and 0 <= number < max_width { return number }
   fail input.error_at(start, "expected a bit number from 0 to {max_width - 1}")
 }
 
 // Counts up or down from first to last, and includes both.
 fn bit_range(first: BitNumber, last: BitNumber) -> List<BitNumber> {
+  claim result == grammar.counting(first, last)
+
   var numbers = List<BitNumber>()
   for number in min(first, last)..=max(first, last) { numbers.push(number) }
   if first > last { numbers.reverse() }
@@ -171,18 +277,4 @@ fn mask_of(symbols: [Char], symbol: Char) -> u64 {
   }
 
   mask
-}
-
-// The pattern has the width, the digits and the fields that the symbols show.
-pub spec fn has_bits(pattern: Pattern, symbols: [Char]) -> Bool {
-  pattern.width == symbols.size
-    and pattern.fields.map(each => each.name) == grammar.field_names(symbols)
-    and every k in 0..64 {
-      has_bit(pattern.bits, k) == grammar.is_written_as(symbols, k, '1')
-        and has_bit(pattern.mask, k)
-          == (grammar.is_written_as(symbols, k, '0') or grammar.is_written_as(symbols, k, '1'))
-        and every each in pattern.fields {
-          has_bit(each.mask, k) == grammar.is_written_as(symbols, k, each.name)
-        }
-    }
 }
