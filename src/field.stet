@@ -147,6 +147,7 @@ pub fn Field.get(self, word: u64) -> Value { decode(gather(@runs, word), @sign_b
 pub fn Field.set(self, word: u64, value: Value) -> u64 fails DoesNotFit {
   claim if succeeds { @get(result) == value and result & ~@mask == word & ~@mask }
   claim if value < @min() or value > @max() { fails }
+  claim if value == @min() or value == @max() { succeeds }
 
   // A value is only refused if no word at all has it.
   claim if fails {

@@ -72,6 +72,11 @@ pub fn Pattern.wins_over(self, other: Pattern) -> Bool {
 }
 
 pub fn Pattern.field(self, name: Char) -> read Field? {
+  claim (result is not none) == any each in @fields { each.name == name }
+  claim every each in @fields {
+    if each.name == name { result == each }
+  }
+
   @fields.first_where(each => each.name == name)
 }
 
@@ -97,6 +102,7 @@ pub fn Pattern.unpack(self, word: u64) -> FieldValues? {
 // Builds a word from one value for each field. The bits that are written as x are 0.
 pub fn Pattern.pack(self, values: FieldValues) -> u64 fails NameError | DoesNotFit {
   claim if succeeds { @unpack(result) == values }
+  claim if succeeds { @has_no_stray_bits(result) }
 
   // The values of a word that matches are never refused.
   claim if fails {
@@ -112,21 +118,47 @@ pub fn Pattern.pack(self, values: FieldValues) -> u64 fails NameError | DoesNotF
     // The word keeps its digits, and the values that have been written so far.
     invariant @matches(word)
       and every i in 0..at { values.get(@fields[i].name) == @fields[i].get(word) }
+    invariant @has_no_stray_bits(word)
 
     value = values.get(each.name) else fail NameError.missing(each.name)
     spec before = word
     word = each.set(word, value)
     proof fields_are_independent(self, at, before, word)
+    proof changes_stay_in_mask(before, word, each.mask)
   }
 
   proof unpacks_to(self, word, values)
   word
 }
 
+// Each bit that's set is written as 1, or belongs to a field.
+pub spec fn Pattern.has_no_stray_bits(self, word: u64) -> Bool {
+  every k in 0..64 {
+    if has_bit(word, k) {
+      has_bit(@bits, k) or any each in @fields { has_bit(each.mask, k) }
+    }
+  }
+}
+
 // The digits, along with the zeros above the pattern's width.
 internal fn Pattern.fixed(self) -> Fixed { Fixed { mask: @mask | bits_above(@width), bits: @bits } }
 
 internal fn bits_above(width: Width) -> u64 { ~(u64.max_value() >> (max_width - width)) }
+
+// Setting one field disturbs no digit and no other field. pack's own claims only cover the words
+// that it builds.
+pub proof fn setting_is_independent(pattern: Pattern, at: Size, word: u64, value: Value) {
+  require at < pattern.fields.size
+  claim if pattern.fields[at].set(word, value) returns changed {
+    changed & pattern.mask == word & pattern.mask
+      and every i, other in pattern.fields { i == at or other.get(changed) == other.get(word) }
+  }
+
+  if pattern.fields[at].set(word, value) returns changed {
+    fields_are_independent(pattern, at, word, changed)
+    prove pattern.fields[at].mask & pattern.mask == 0
+  }
+}
 
 // Changing one field's bits leaves the digits and the other fields as they were.
 internal proof fn fields_are_independent(pattern: Pattern, at: Size, before: u64, after: u64) {
@@ -156,4 +188,9 @@ proof fn unpacks_to(pattern: Pattern, word: u64, values: FieldValues) {
   }
 
   claim pattern.unpack(word) == values
+}
+
+proof fn changes_stay_in_mask(before: u64, after: u64, mask: u64) {
+  require after & ~mask == before & ~mask
+  claim every k in 0..64 { has_bit(mask, k) or has_bit(after, k) == has_bit(before, k) } by bits
 }
