@@ -119,10 +119,6 @@ fn add_bit(edit runs: List<Run>, position: BitNumber, number: BitNumber) {
   proof union_regroups(word_bits(runs), joined, bit(position))
   proof union_regroups(value_bits(runs), joined.rotate_right(rotation), bit(number))
   prove every word: u64 {
-    gathered(old runs, word) == gathered(runs, word) | (word & joined).rotate_right(rotation)
-  }
-
-  prove every word: u64 {
     gathered(runs, word) | (word & (joined | bit(position))).rotate_right(rotation)
       == gathered(old runs, word) | moved_bit(word, position, number)
   } by {

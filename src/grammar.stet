@@ -187,6 +187,6 @@ pub spec fn bit_number(text: [u8]) -> (BitNumber, [u8])? {
   if 0 <= number <= 63 { (number, start[end..]) } else { none }
 }
 
-pub const decimal_digits = ascii_set("0123456789")
+const decimal_digits = ascii_set("0123456789")
 
 pub spec fn after(token: [u8], text: [u8]) -> [u8]? { text.trim_start().strip_prefix(token) }

@@ -85,13 +85,7 @@ fn Block.new(entries: [Fixed]) -> Block {
 
   var allowed = [[u64(0); 256]; 8]
   for place in 0..8 {
-    for byte in 0..256 {
-      invariant every each: u8 {
-        each >= byte or allowed[place][each] == allowing(entries, place, each)
-      }
-
-      allowed[place][byte] = allowing(entries, place, u8(byte))
-    }
+    for byte in 0..256 { allowed[place][byte] = allowing(entries, place, u8(byte)) }
   }
 
   block = Block { allowed }

@@ -113,6 +113,8 @@ fn read_declarations(edit input: Scanner, symbols: [Char]) -> Map<Char, Declarat
     invariant has_no_comments(input)
     invariant are_plausible(done, symbols) and stands_for(declarations, done)
     invariant unread == input.rest
+
+    // What's been read, and then what's left, make up all that the grammar finds.
     invariant match grammar.declarations(unread) {
       some(others) => expected == done + others
       none => expected is none
@@ -120,9 +122,10 @@ fn read_declarations(edit input: Scanner, symbols: [Char]) -> Map<Char, Declarat
 
     spec start = input.rest.bytes
     prove grammar.after(";", unread) is some(more) and more.trim_start() == start
-    prove start.size > 0 and start[0] == letter
     spec next = grammar.declaration(start)
     proof declarations_start_with(unread, start)
+
+    // So if this declaration is refused below, the text has one that should be.
     prove if expected is some(all) {
       next is some((declared, _))
         and done.size < all.size
@@ -145,8 +148,6 @@ fn read_declarations(edit input: Scanner, symbols: [Char]) -> Map<Char, Declarat
   prove (grammar.declarations(unread) is none) == (not input.rest.trim_start().is_empty())
   prove if grammar.declarations(unread) is some(others) { others == [] }
   prove has_no_comments(input)
-  prove (expected is not none) == input.rest.trim_start().is_empty()
-  prove if expected is some(all) { all == done }
   read_end(edit input)
   declarations
 }
@@ -207,6 +208,8 @@ fn read_order(edit input: Scanner) -> List<BitNumber> fails ParseError {
   var order = List<BitNumber>()
   loop {
     invariant has_no_comments(input)
+
+    // What's been read, and then what's left, make up the grammar's list.
     invariant match grammar.bit_list(input.rest) {
       some((numbers, rest)) =>
         expected is some(whole) and whole.0 == order + numbers and whole.1 == rest
@@ -238,9 +241,7 @@ fn read_bit_number(edit input: Scanner) -> BitNumber fails ParseError {
   start = input.offset()
   spec text = input.rest.bytes
   prove text == (old input.rest).trim_start()
-  prove every byte: u8 { digits.has(byte) == grammar.decimal_digits.has(byte) }
   spec end = text.skip(0, digits)
-  prove end == text.skip(0, grammar.decimal_digits)
   written = input.eat_while(digits)
   prove written == text[..end] and input.rest == text[end..]
   if written.to_int() is some(number) and 0 <= number < max_width { return number }

@@ -118,13 +118,11 @@ pub fn Pattern.pack(self, values: FieldValues) -> u64 fails NameError | DoesNotF
     // The word keeps its digits, and the values that have been written so far.
     invariant @matches(word)
       and every i in 0..at { values.get(@fields[i].name) == @fields[i].get(word) }
-    invariant @has_no_stray_bits(word)
 
     value = values.get(each.name) else fail NameError.missing(each.name)
     spec before = word
     word = each.set(word, value)
     proof fields_are_independent(self, at, before, word)
-    proof changes_stay_in_mask(before, word, each.mask)
   }
 
   proof unpacks_to(self, word, values)
@@ -188,9 +186,4 @@ proof fn unpacks_to(pattern: Pattern, word: u64, values: FieldValues) {
   }
 
   claim pattern.unpack(word) == values
-}
-
-proof fn changes_stay_in_mask(before: u64, after: u64, mask: u64) {
-  require after & ~mask == before & ~mask
-  claim every k in 0..64 { has_bit(mask, k) or has_bit(after, k) == has_bit(before, k) } by bits
 }

@@ -91,6 +91,8 @@ pub fn Table.lookup(self, word: u64) -> Size? fails Overlap {
   leader = @ranking[position]
   while @index.next_match(word, position + 1) is some(next) {
     invariant position < @ranking.size and @patterns[leader].matches(word)
+
+    // The leader is the highest-ranked match, so no other wins over it.
     invariant every each in @patterns {
       not (each.matches(word) and each.wins_over(@patterns[leader]))
     }
@@ -118,9 +120,6 @@ pub fn Table.lookup(self, word: u64) -> Size? fails Overlap {
       }
 
       prove @is_contender(rival, word)
-      prove every at, row in @ranking {
-        if row == leader or row == rival { at <= next }
-      }
 
       fail Overlap { first: min(leader, rival), second: max(leader, rival), word }
     }
@@ -137,14 +136,9 @@ pub fn Table.matching(self, word: u64) -> List<Size> {
 
   var rows = List<Size>(), start: Size = 0
   while @index.next_match(word, start) is some(position) {
-    invariant start <= @ranking.size
     invariant rows == @ranking[..start].filter(row => @patterns[row].matches(word))
 
-    prove every at in start..position { not @patterns[@ranking[at]].matches(word) }
     prove @ranking[start..position].filter(row => @patterns[row].matches(word)) == []
-    prove @ranking[..position] == @ranking[..start] + @ranking[start..position]
-    prove rows == @ranking[..position].filter(row => @patterns[row].matches(word))
-    prove @patterns[@ranking[position]].matches(word)
     rows.push(@ranking[position])
     start = position + 1
   }
@@ -152,7 +146,6 @@ pub fn Table.matching(self, word: u64) -> List<Size> {
   // Nothing matches after the last row that was found.
   prove every at in start..@ranking.size { not @patterns[@ranking[at]].matches(word) }
   prove @ranking[start..].filter(row => @patterns[row].matches(word)) == []
-  prove @ranking == @ranking[..start] + @ranking[start..]
   rows
 }
 
@@ -167,15 +160,11 @@ pub fn Table.overlaps(self) -> List<Overlap> {
   rows = @patterns.map(each => each.fixed())
   var found = List<Overlap>()
   for first in 0..rows.size {
-    invariant every done in 0..first { @has_reported(found, done, rows.size) }
-    invariant is_in_table_order(found) and every each in found { each.first < first }
-
     special_cases = rows.filter(each => each.wins_over(rows[first]))
     for second in first + 1..rows.size {
       invariant every each in found { @is_unresolved(each.first, each.second, each.word) }
       invariant every done in 0..first { @has_reported(found, done, rows.size) }
       invariant @has_reported(found, first, second)
-      invariant is_in_table_order(found)
       invariant every each in found { (each.first, each.second) < (first, second) }
 
       prove every word: u64 {

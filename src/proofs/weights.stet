@@ -26,7 +26,6 @@ proof fn mask_has_its_numbers(numbers: [BitNumber]) {
   if numbers.last() is some(last) {
     earlier = numbers[..numbers.size - 1]
     mask_has_its_numbers(earlier)
-    set_bit_if(mask_with(earlier), last, true)
   }
 }
 
@@ -41,9 +40,6 @@ proof fn run_takes_bit(
   require bit(position).rotate_right(rotation) == bit(number)
   claim earlier | (word & (mask | bit(position))).rotate_right(rotation)
     == (earlier | (word & mask).rotate_right(rotation)) | moved_bit(word, position, number)
-
-  prove word & (mask | bit(position)) == (word & mask) | (word & bit(position)) by bits
-  prove word & bit(position) == moved_bit(word, position, position) by bits
 
   rotation_keeps_masks(word & mask, word & bit(position), rotation)
 }
