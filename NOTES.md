@@ -14,6 +14,8 @@
 5. A special case is always ranked above its general case.
 6. Every reported overlap includes a word that both patterns match.
 7. If my table reports no overlaps, every word that it matches has one winner.
+8. My pattern has just the digits, fields, order and sign that I wrote, and a text that breaks the notation is refused.
+9. No text, word, value or table makes a call panic or run forever.
 
 ## Other rules
 - The ranking goes by how many bits a pattern fixes, and rows that fix as many keep the table's order.
@@ -22,4 +24,6 @@
 - A lookup that fails names the two highest-ranked matches that no other match wins over.
 - A table may be empty, and then matches nothing.
 - The digits 2 to 9 are refused among a pattern's bits.
+- Any Unicode white space may group the bits. In a declaration, only a space, tab, line feed, carriage return or form feed may separate the parts, and none is needed.
+- A pattern's fields are listed in the order that their letters first appear.
 - A field is declared at most once. Its brackets list one bit number from 0 to 63 for each of its letters, with no repeats, and the highest is the sign of a signed field. A last `;` is allowed.

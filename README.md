@@ -60,18 +60,34 @@ An overlap is *unresolved* if two patterns match a word, neither wins over the o
 In bench/main.stet, reading a field takes about 5 ns. A lookup takes about 20 ns among 50 patterns and 100 ns among 1,000, and checking 16,000 patterns for overlaps takes a quarter of a second. But deciding whether many special cases together cover an overlap is as hard as SAT, so give `overlaps` a CPU limit if a stranger writes the table.
 
 ## What's proved
+Of a pattern's text:
+- `parse` accepts a text exactly when it follows the notation.
+- The pattern has the width, the digits and the fields that the text shows, with the fields in the order that their letters first appear.
+- In any word, a field's value is made of the bits under its letter, in the order and with the sign that the text gives it.
+
+Of values:
 - Packing values and unpacking the word gives the same values. So a value that doesn't fit is refused, and never cut short.
-- Values are only refused if no word has them.
-- Setting a field changes no other field and no fixed bit.
+- Values are only refused if no word has them. A field holds its own `min()` and `max()`, and nothing beyond them.
+- `pack` leaves ignored bits as 0. Setting a field changes no other field and no fixed bit.
+
+Of tables:
 - A pattern wins over another of its width exactly when it fixes all the same bits and more.
-- The ranking lists each row once, and never puts a special case below its general case.
-- A lookup returns a row exactly when that row matches and wins over every other match. It returns none only if nothing matches.
+- The ranking lists each row once, and never puts a special case below its general case. Rows that fix more bits come first, and those that fix as many keep the table's order. `matching` lists just the rows that match, in that order.
+- A lookup returns a row exactly when that row matches and wins over every other match. It returns none only if nothing matches. If it fails, it names the two highest-ranked matches that no other match wins over.
 - Every reported overlap includes a word that both patterns match, and that has no winner.
-- Every unresolved overlap is reported. If there are none, no lookup fails.
-- No call panics, short of running out of memory, and every call ends. That doesn't say how soon (see Speed). The one recursion, in `overlaps`, is at most 65 calls deep, and the caller has to leave that much stack.
+- Every unresolved overlap is reported, once, and in the order of its rows. If there are none, no lookup fails.
+
+Of every call:
+- It doesn't panic, and it ends.
+
+## Where the proofs stop
+- "The notation" means src/grammar.stet, which restates this page's rules for the prover. That the two agree is only tested.
+- A call can still run out of memory, or of a stack that's too small. The one recursion, in `overlaps`, is proved to be at most 65 calls deep.
+- Nothing says how soon a call ends (see Speed).
+- A few indexes and ranges are still checked at run time, though they're proved to pass.
+- The proofs assume what Stet's libraries claim of themselves, such as that a sort is stable.
 
 ## What's only tested
-- That a pattern's text is read as described above: which bits are fixed, which belong to each field, their order and their sign. Tests compare that with a model that moves one bit at a time, and with RISC-V words from LLVM's assembler.
-- That `pack` leaves ignored bits as 0, and that a field can hold its own `min()` and `max()`.
-- `matching`, the order of rows that don't win over each other, and that each overlap is listed once and in order.
-- What the failures say.
+- That the notation is the one described here. Tests compare `parse` with a separate plain reader on random, damaged and odd texts, with a model that moves one bit at a time, and with RISC-V words from LLVM's assembler.
+- What a failure holds and says, apart from an `Overlap`'s rows and word. That includes where a `ParseError` points, and which failure `pack` chooses.
+- That the example above runs, and that adding the package warns of no panic or endless loop.
