@@ -2,7 +2,6 @@
 
 part proofs/reading
 
-import lemmas
 import scan { ParseError, Scanner }
 import ./field { BitNumber, Field, has_no_repeats, positions_of }
 import ./fixed { Fixed }

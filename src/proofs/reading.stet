@@ -52,7 +52,7 @@ proof fn mask_has_positions(mask: u64, symbols: [Char], name: Char) {
   claim mask.count_ones() == grammar.positions(symbols, name).size
 
   if symbols.size == 0 {
-    prove mask == 0 by { lemmas.same_bits_are_equal(mask, 0) }
+    empty_mask_is_zero(mask)
   } else {
     top = symbols.size - 1
     lower = mask & ~(u64(1) <<% top)
@@ -71,4 +71,9 @@ proof fn top_bit_comes_off(mask: u64, top: BitNumber) {
   } else {
     mask == lower
   } by bits
+}
+
+proof fn empty_mask_is_zero(mask: u64) {
+  require every k in 0..64 { not has_bit(mask, k) }
+  claim mask == 0 by bits
 }
