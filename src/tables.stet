@@ -111,6 +111,8 @@ pub fn Table.lookup(self, word: u64) -> Size? fails Overlap {
         @ranking[at] == leader or not @is_contender(@ranking[at], word)
       }
 
+      // So both are contenders. A row that won over the rival would make the leader win over it
+      // too.
       prove @is_contender(leader, word)
       prove every at, row in @ranking {
         not (@patterns[row].matches(word) and @patterns[row].wins_over(@patterns[rival]))
