@@ -77,9 +77,12 @@ test "the one word that's left is found among all 64-bit words" {
 
 // A search that tried both ways of escaping each pair of flags would take 2^30 steps.
 test "special cases on unrelated flags don't multiply the search" {
+  settings = each("11", "00 11")
   var patterns = List.filled(2, parse("x".repeat(63)))
   for pair in 0..30 {
-    patterns.push(parse("xx".repeat(pair) + "11" + "x".repeat(61 - 2 * pair)))
+    for setting in settings.words() {
+      patterns.push(parse("xx".repeat(pair) + setting + "x".repeat(61 - 2 * pair)))
+    }
   }
 
   for kind in 0..8 { patterns.push(parse("x".repeat(60) + kind.to_radix(2, 3))) }
