@@ -23,38 +23,50 @@ pub fn Fixed.intersection(self, other: Fixed) -> Fixed? {
 }
 
 // Returns a word that matches region and none of the covers, or none if they leave no such word.
-//
-// This is as hard as SAT, so it's the same search as DPLL. Each level fixes at least one more of a
-// word's 64 bits. levels_left never cuts the search short, and only shows that the stack is
-// bounded.
-pub fn uncovered_word(region: Fixed, covers: [Fixed], levels_left: BitCount = 64) -> u64? {
-  proved require region.open_count() <= levels_left
-  decreases levels_left
+pub fn uncovered_word(region: Fixed, covers: [Fixed]) -> u64? {
   claim if result is some(word) { region.matches(word) and not is_covered(word, covers) }
   claim if result is none { is_all_covered(region, covers) }
+
+  if search(region, covers) is :uncovered(word) { word } else { none }
+}
+
+// A word that the covers leave, or else a mask of the bits that mattered: the region would be
+// covered even if it fixed no others.
+type Finding = uncovered(u64) | covered(u64)
+
+// This is as hard as SAT, so it's the same search as DPLL, with backjumping. Each level fixes at
+// least one more of a word's 64 bits. levels_left never cuts the search short, and only shows that
+// the stack is bounded.
+fn search(region: Fixed, covers: [Fixed], levels_left: BitCount = 64) -> Finding {
+  proved require region.open_count() <= levels_left
+  decreases levels_left
+  claim if result is :uncovered(word) { region.matches(word) and not is_covered(word, covers) }
+  claim if result is :covered(mattered) { is_all_covered(region.keeping(mattered), covers) }
 
   touching = covers.filter(cover => cover.meets(region))
   prove every word: u64 {
     if region.matches(word) { is_covered(word, covers) == is_covered(word, touching) }
   }
 
-  largest =
-    touching.min_by(cover => (cover.mask & ~region.mask).count_ones()) else return region.bits
-  open = largest.mask & ~region.mask
-  prove touching.has(largest) and largest.meets(region)
   prove every word: u64 {
-    if open == 0 and region.matches(word) { is_covered(word, touching) }
+    if is_covered(word, touching) { is_covered(word, covers) }
   }
 
-  if open == 0 { return none }
+  largest = touching.min_by(cover => (cover.mask & ~region.mask).count_ones())
+    else return :uncovered(region.bits)
+  open = largest.mask & ~region.mask
+  prove touching.has(largest) and largest.meets(region)
+  if open == 0 { return :covered(largest.mask) }
 
   // If the covers only ever fix a bit one way, the other way escapes them all, and costs nothing.
   (zeros, ones) = digits_used(touching)
   one_way = (zeros ^ ones) & ~region.mask
-  proof one_way_bits_are_free(region, touching, zeros, ones, one_way)
   if one_way != 0 {
     proof narrowing_stays_inside(region, one_way, zeros)
-    return uncovered_word(region.narrowed(one_way, zeros), touching, levels_left - 1)
+    found = search(region.narrowed(one_way, zeros), touching, levels_left - 1)
+    :covered(mattered) = found else return found
+    proof one_way_bits_are_free(region, touching, zeros, ones, one_way, mattered)
+    return found
   }
 
   // Split on a bit of the largest cover, and try the half that escapes it first.
@@ -62,8 +74,19 @@ pub fn uncovered_word(region: Fixed, covers: [Fixed], levels_left: BitCount = 64
   away = region.narrowed(lowest, ~largest.bits)
   toward = region.narrowed(lowest, largest.bits)
   proof halves_make_up_region(region, open, largest.bits, away, toward)
-  uncovered_word(away, touching, levels_left - 1)
-    else uncovered_word(toward, touching, levels_left - 1)
+
+  // If that bit didn't matter to one half, the other is covered for the same reason. Searching it
+  // anyway would double the work for each flag that has nothing to do with the answer.
+  first = search(away, touching, levels_left - 1)
+  :covered(mattered_away) = first else return first
+  if mattered_away & lowest == 0 { return first }
+
+  second = search(toward, touching, levels_left - 1)
+  :covered(mattered_toward) = second else return second
+  if mattered_toward & lowest == 0 { return second }
+
+  proof covered_halves_join(region, touching, open, largest.bits, mattered_away, mattered_toward)
+  :covered(mattered_away | mattered_toward)
 }
 
 // How many of a word's bits aren't fixed.

@@ -12,6 +12,9 @@ pub spec fn is_all_covered(region: Fixed, covers: [Fixed]) -> Bool {
   }
 }
 
+// Leaves open the bits that aren't in mask.
+spec fn Fixed.keeping(self, mask: u64) -> Fixed { Fixed { mask: @mask & mask, bits: @bits & mask } }
+
 spec fn Fixed.only_uses(self, zeros: u64, ones: u64) -> Bool {
   @mask & ~@bits & ~zeros == 0 and @bits & ~ones == 0
 }
@@ -24,20 +27,19 @@ proof fn one_way_bits_are_free(
   zeros: u64,
   ones: u64,
   one_way: u64,
+  mattered: u64,
 ) {
   require one_way == (zeros ^ ones) & ~region.mask
   require every cover in covers { cover.only_uses(zeros, ones) }
-  claim if is_all_covered(region.narrowed(one_way, zeros), covers) {
-    is_all_covered(region, covers)
-  }
+  require is_all_covered(region.narrowed(one_way, zeros).keeping(mattered), covers)
+  claim is_all_covered(region.keeping(mattered), covers)
 
-  if is_all_covered(region.narrowed(one_way, zeros), covers) {
-    prove every word: u64 {
-      if region.matches(word) { is_covered(word, covers) }
-    } by {
-      spec turned = (word & ~one_way) | (zeros & one_way)
-      prove is_covered(turned, covers)
-    }
+  prove every word: u64 {
+    if region.keeping(mattered).matches(word) { is_covered(word, covers) }
+  } by {
+    spec turned = (word & ~one_way) | (zeros & one_way)
+    prove region.narrowed(one_way, zeros).keeping(mattered).matches(turned)
+    prove is_covered(turned, covers)
   }
 }
 
@@ -58,5 +60,29 @@ proof fn halves_make_up_region(region: Fixed, open: u64, bits: u64, away: Fixed,
   claim 0 <= away.open_count() < region.open_count() and toward.mask == away.mask by bits
   claim every word: u64 {
     region.matches(word) == (away.matches(word) or toward.matches(word))
+  }
+}
+
+// A word is on one side of the split or the other, and has the bits that mattered to that half.
+proof fn covered_halves_join(
+  region: Fixed,
+  covers: [Fixed],
+  open: u64,
+  bits: u64,
+  mattered_away: u64,
+  mattered_toward: u64,
+) {
+  require open != 0, open & region.mask == 0
+
+  spec away = region.narrowed(open & ~(open - 1), ~bits).keeping(mattered_away)
+  spec toward = region.narrowed(open & ~(open - 1), bits).keeping(mattered_toward)
+  spec whole = region.keeping(mattered_away | mattered_toward)
+
+  require is_all_covered(away, covers), is_all_covered(toward, covers)
+
+  claim is_all_covered(whole, covers)
+
+  prove every word: u64 {
+    if whole.matches(word) { away.matches(word) or toward.matches(word) }
   }
 }
