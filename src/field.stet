@@ -150,6 +150,10 @@ pub fn Field.set(self, word: u64, value: Value) -> u64 fails DoesNotFit {
     every other: u64 { @get(other) != value }
   }
 
+  claim if fails DoesNotFit(refusal) {
+    refusal == DoesNotFit { field: @name, value, min: @min(), max: @max() }
+  }
+
   bits = encode(value, @value_mask, @sign_bit)
     else fail DoesNotFit { field: @name, value, min: @min(), max: @max() }
   changed = (word & ~@mask) | scatter(@runs, bits)

@@ -109,6 +109,21 @@ pub fn Pattern.pack(self, values: FieldValues) -> u64 fails NameError | DoesNotF
     every other: u64 { @unpack(other) != values }
   }
 
+  // A failure never blames a letter or a value that's fine.
+  claim if fails NameError(problem) {
+    match problem {
+      :missing(name) => @field(name) is not none and not values.has(name)
+      :unknown(name) => @field(name) is none and values.has(name)
+    }
+  }
+
+  claim if fails DoesNotFit(refusal) {
+    values.get(refusal.field) == refusal.value and any each in @fields {
+      (each.name, each.min(), each.max()) == (refusal.field, refusal.min, refusal.max)
+        and every other: u64 { each.get(other) != refusal.value }
+    }
+  }
+
   for name, _ in values {
     if @field(name) is none { fail NameError.unknown(name) }
   }

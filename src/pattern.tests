@@ -29,6 +29,19 @@ test "each field needs a value, and each value a field" {
   )
 }
 
+test "pack names an unknown letter first, and otherwise the leftmost field that's at fault" {
+  pattern = parse("aabbcc")
+  expect pattern.pack(Map.of_pairs([('a', 4), ('B', 0), ('C', 0)])) fails NameError.unknown('B')
+  expect pattern.pack(Map.of_pairs([('c', 4), ('a', 0)])) fails NameError.missing('b')
+  expect pattern.pack(Map.of_pairs([('c', 4), ('b', 5), ('a', 0)])) fails DoesNotFit {
+    field: 'b',
+    value: 5,
+    ..,
+  }
+
+  expect pattern.pack(Map.of_pairs([('a', 4)])) fails DoesNotFit { field: 'a', .. }
+}
+
 test "a pattern may be all digits, or all one field" {
   expect parse("101").pack(FieldValues()) == 5 and parse("101").unpack(5) == FieldValues()
   expect parse("a".repeat(64)).pack(Map.of_pairs([('a', u64.max_value())])) == u64.max_value()

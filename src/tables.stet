@@ -45,6 +45,12 @@ MixedWidths is Shown {
 pub fn Table.new(take patterns: List<Pattern>) -> Table fails MixedWidths {
   claim fails == (old patterns).any(each => each.width != (old patterns)[0].width)
   claim if succeeds { result.patterns == old patterns }
+  claim if fails MixedWidths(odd) {
+    0 < odd.row < (old patterns).size
+      and (old patterns)[odd.row].width == odd.width
+      and odd.width != odd.expected
+      and every each in (old patterns)[..odd.row] { each.width == odd.expected }
+  }
 
   if patterns.find_where(each => each.width != patterns[0].width) is some(row) {
     fail MixedWidths { row, width: patterns[row].width, expected: patterns[0].width }

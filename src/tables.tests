@@ -35,6 +35,7 @@ test "neither of two patterns with the same digits wins" {
 expect table_of([]).lookup(0) is none
 expect table_of(["1x"]).lookup(each(0b01, 0b110)) is none
 expect table_of(["10", "xx", "101"]) fails MixedWidths { row: 2, width: 3, expected: 2 }
+expect table_of(["10", "1", "101"]) fails MixedWidths { row: 1, width: 1, expected: 2 }
 
 expect "{MixedWidths { row: 2, width: 3, expected: 2 }}"
   == "row 2 has a width of 3, but row 0 has 2"
