@@ -126,6 +126,36 @@ test "a damaged pattern is refused, unless it's another pattern" (seed: u64) {
   for _ in 0..30 { check_reading(damaged(edit rng, text)) }
 }
 
+// Expects the text that's made of the two parts to be refused where the second one starts.
+fn check_place(before: Str, after: Str) {
+  lines = before.split('\n').list()
+  _ = parse(before + after) catch problem {
+    expect problem.offset == before.size and problem.line == lines.size
+    expect problem.column == lines[lines.size - 1].char_count() + 1
+    return
+  }
+
+  panic("the text was accepted")
+}
+
+test "a stray character is pointed to, or else the word that it breaks" (seed: u64) {
+  var rng = random.new(seed)
+  width = 1 + rng.below(16)
+  text = random_model(edit rng, width).text
+  for at in 0..=text.size {
+    if text.slice(0, at) is none { continue }
+    begun = text[..at].cut_last('=').1?.trim_start() else ""
+    breaks_word = begun != "signed" and "signed".starts_with(begun)
+    place = if breaks_word { at - begun.size } else { at }
+    check_place(text[..place], text[place..at] + "?" + text[at..])
+  }
+}
+
+test "a list that doesn't suit its field is pointed to, among other declarations" {
+  list = each("[0]", "[2:0]", "[1|1]")
+  check_place("aa\u{3000}bb cc; c = signed;\n  ", "b = {list}; a = [0:1]")
+}
+
 // This has Latin-1, and each of Unicode's spaces.
 test "each character is a digit, a letter or grouping, or is refused" {
   for code in 0..=0x3000 {
