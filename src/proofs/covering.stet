@@ -38,7 +38,6 @@ proof fn one_way_bits_are_free(
     if region.keeping(mattered).matches(word) { is_covered(word, covers) }
   } by {
     spec turned = (word & ~one_way) | (zeros & one_way)
-    prove region.narrowed(one_way, zeros).keeping(mattered).matches(turned)
     prove is_covered(turned, covers)
   }
 }
@@ -81,8 +80,4 @@ proof fn covered_halves_join(
   require is_all_covered(away, covers), is_all_covered(toward, covers)
 
   claim is_all_covered(whole, covers)
-
-  prove every word: u64 {
-    if whole.matches(word) { away.matches(word) or toward.matches(word) }
-  }
 }
