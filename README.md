@@ -23,7 +23,7 @@ fn main() {
 demo/main.stet is a small RISC-V assembler and disassembler. Build it with `stet build demo/main.stet -o tmp/demo`.
 
 ## The notation
-A pattern has a symbol for each of its 1 to 64 bits, highest first. `0` and `1` are fixed, and `x` is ignored. Any other letter from a to z or A to Z names a field, so `k`, `K` and `X` are three fields. White space and underscores only group the bits.
+A pattern has a symbol for each of its 1 to 64 bits, highest first. `0` and `1` are fixed, and `x` is ignored. Any other letter from a to z or A to Z names a field, so `k`, `K` and `X` are three fields. White space and underscores only group the bits. There's no `0b` or `0x` prefix, so `0b10` is four bits with a field `b`.
 
 A field's letters needn't be together. It's unsigned and read from left to right, unless a declaration after the bits says otherwise. Each declaration starts with `;`. Its brackets say which bit of the value each of the field's letters holds, from left to right.
 
@@ -57,7 +57,11 @@ A word is a `u64`. A field's value is an `i128`, so that it can be any `u64` or 
 An overlap is *unresolved* if two patterns match a word, neither wins over the other, and no third pattern that matches the word wins over both.
 
 ## Speed
-In bench/main.stet, reading a field takes about 5 ns. A lookup takes about 20 ns among 50 patterns and 100 ns among 1,000, and checking 16,000 patterns for overlaps takes a quarter of a second. But deciding whether many special cases together cover an overlap is as hard as SAT, so give `overlaps` a CPU limit if a stranger writes the table.
+In bench/main.stet, reading a field takes about 5 ns. A lookup takes about 20 ns among 50 patterns and 100 ns among 1,000, and checking 16,000 patterns for overlaps takes a quarter of a second.
+
+Two kinds of table cost `overlaps` much more, so if a stranger writes the table, call it in `tasks.isolated` with limits on CPU and memory:
+- Deciding whether many special cases together cover an overlap is as hard as SAT. Special cases on unrelated flags are cheap, but 258 rows of interlocking parity checks were still running when stopped after 20 seconds.
+- Each pair of rows can be an overlap, so 4,000 copies of one pattern give 8 million of them.
 
 ## What's proved
 Of a pattern's text:
@@ -69,8 +73,10 @@ Of values:
 - Packing values and unpacking the word gives the same values. So a value that doesn't fit is refused, and never cut short.
 - Values are only refused if no word has them. A field holds its own `min()` and `max()`, and nothing beyond them.
 - `pack` leaves ignored bits as 0. Setting a field changes no other field and no fixed bit.
+- A refusal names a letter that really is missing or unknown, or a value that really doesn't fit, along with its field's limits.
 
 Of tables:
+- A table is refused exactly when its widths differ, and the failure names the first row that differs from row 0.
 - A pattern wins over another of its width exactly when it fixes all the same bits and more.
 - The ranking lists each row once, and never puts a special case below its general case. Rows that fix more bits come first, and those that fix as many keep the table's order. `matching` lists just the rows that match, in that order.
 - A lookup returns a row exactly when that row matches and wins over every other match. It returns none only if nothing matches. If it fails, it names the two highest-ranked matches that no other match wins over.
@@ -89,5 +95,6 @@ Of every call:
 
 ## What's only tested
 - That the notation is the one described here. Tests compare `parse` with a separate plain reader on random, damaged and odd texts, with a model that moves one bit at a time, and with RISC-V words from LLVM's assembler.
-- What a failure holds and says, apart from an `Overlap`'s rows and word. That includes where a `ParseError` points, and which failure `pack` chooses.
+- The wording of each failure, where a `ParseError` points, and which fault `pack` reports if there are several.
+- That special cases on unrelated flags don't slow `overlaps` down.
 - That the example above runs, and that adding the package warns of no panic or endless loop.
