@@ -10,6 +10,7 @@ must not panic
 must terminate
 
 import scan
+import ./src/exclusions
 import ./src/field
 import ./src/grammar
 import ./src/notation
@@ -20,6 +21,7 @@ pub type Pattern = pattern.Pattern
 pub type Width = pattern.Width
 pub type Field = field.Field
 pub type Value = field.Value
+pub type ValueRange = exclusions.ValueRange
 pub type FieldValues = pattern.FieldValues
 
 pub type Table = tables.Table
@@ -28,6 +30,7 @@ pub type Overlap = tables.Overlap
 pub type MixedWidths = tables.MixedWidths
 pub type NameError = pattern.NameError
 pub type DoesNotFit = field.DoesNotFit
+pub type RuledOut = field.RuledOut
 pub type ParseError = scan.ParseError
 
 // Reads a pattern, highest bit first. 0 and 1 are fixed, x is ignored, and any other letter names a

@@ -2,6 +2,8 @@
 
 part proofs/runs, proofs/weights
 
+import ./exclusions { Exclusions, ValueRange, is_listed }
+
 // A field may hold any u64 or any Int, and this is the one type that has room for both.
 pub type Value = i128
 
@@ -21,9 +23,17 @@ pub type Field {
   // The highest bit of value_mask if the field is signed, and otherwise 0.
   sign_bit: u64,
   runs: List<Run>,
+  excluded: Exclusions,
+  // The ends of what's allowed.
+  smallest: Value,
+  largest: Value,
 }
   claim are_apart(@runs) and @mask == word_bits(@runs) and @value_mask == value_bits(@runs)
   claim @sign_bit == 0 or @sign_bit == highest_bit(@value_mask)
+  claim @accepts(@smallest) and @accepts(@largest)
+  claim every value: Value {
+    if @accepts(value) { @smallest <= value <= @largest }
+  }
 
 // Why a list of bit numbers can't be the order of a field's bits.
 internal type OrderError = too_few_bits | too_many_bits | repeated_bit(BitNumber)
@@ -38,8 +48,8 @@ OrderError is Shown {
   }
 }
 
-// A value that its field can't hold. If it's between min and max, it needs a bit that the field
-// doesn't store, as an odd number does in a field that leaves out bit 0.
+// A value that its field's bits can't hold. If it's between min and max, it needs a bit that the
+// field doesn't store, as an odd number does in a field that leaves out bit 0.
 pub data DoesNotFit { field: Char, value: Value, min: Value, max: Value }
 
 DoesNotFit is Shown {
@@ -52,12 +62,22 @@ DoesNotFit is Shown {
   }
 }
 
+// A value that its field's bits can hold, but that the field's list rules out.
+pub data RuledOut { field: Char, value: Value }
+
+RuledOut is Shown {
+  fn text(self) -> Text { "{@value} is ruled out for field {@field}" }
+}
+
 // For each bit of mask, from the highest down, order says which bit of the value it holds.
 internal fn Field.new(name: Char, mask: u64, order: [BitNumber], is_signed: Bool) -> Field
     fails OrderError {
   spec positions = positions_of(mask)
   claim succeeds == (order.size == positions.size and has_no_repeats(order))
-  claim if succeeds { result.name == name and result.mask == mask }
+  claim if succeeds {
+    result.name == name and result.mask == mask and result.ruled_out() == []
+  }
+
   claim if succeeds and mask != 0 { result.has_layout(positions, order, is_signed) }
 
   var runs = List<Run>(), unplaced = mask, value_mask: u64 = 0
@@ -86,13 +106,63 @@ internal fn Field.new(name: Char, mask: u64, order: [BitNumber], is_signed: Bool
     placed_bits_add_up(word, positions, order, is_signed)
   }
 
+  sign_bit = if is_signed { highest_bit(value_mask) } else { 0 }
   Field {
     name,
     mask,
     value_mask,
-    sign_bit: if is_signed { highest_bit(value_mask) } else { 0 },
+    sign_bit,
     runs,
+    excluded: Exclusions.new([]),
+    smallest: -Value(sign_bit),
+    largest: Value(value_mask & ~sign_bit),
   }
+}
+
+// Returns the field with the ranges as its list, or none if they leave it no value.
+internal fn Field.ruling_out(self, ranges: [ValueRange]) -> Field? {
+  proved require every range in ranges { @can_hold(range.low) and @can_hold(range.high) }
+  claim (result is not none) == any word: u64 { not is_listed(@get(word), ranges) }
+  claim if result is some(limited) { limited.ruled_out() == ranges and limited.reads_like(self) }
+
+  excluded = Exclusions.new(ranges)
+  var smallest = -Value(@sign_bit), largest = Value(@value_mask & ~@sign_bit)
+  for range in excluded.merged {
+    if range.low <= smallest <= range.high { smallest = try @value_above(range.high) }
+  }
+
+  for range in reverse excluded.merged {
+    if range.low <= largest <= range.high { largest = try @value_below(range.low) }
+  }
+
+  Field { ..self, excluded, smallest, largest }
+}
+
+// The next value up that the bits can hold. Adding sign_bit to the values turns them into the
+// subsets of value_mask, in order, and a carry passes through the bits that aren't stored.
+fn Field.value_above(self, value: Value) -> Value? {
+  proved require @can_hold(value)
+  claim if result is some(next) { next > value and @can_hold(next) }
+  claim every other: Value {
+    if other > value and @can_hold(other) { result is some(next) and next <= other }
+  }
+
+  subset = u64(value + @sign_bit)
+  if subset == @value_mask { return none }
+  Value(((subset | ~@value_mask) + 1) & @value_mask) - @sign_bit
+}
+
+// The next value down that the bits can hold.
+fn Field.value_below(self, value: Value) -> Value? {
+  proved require @can_hold(value)
+  claim if result is some(next) { next < value and @can_hold(next) }
+  claim every other: Value {
+    if other < value and @can_hold(other) { result is some(next) and next >= other }
+  }
+
+  subset = u64(value + @sign_bit)
+  if subset == 0 { return none }
+  Value((subset - 1) & @value_mask) - @sign_bit
 }
 
 // Maps the word's bit at position to the value's bit of that number.
@@ -130,32 +200,45 @@ fn add_bit(edit runs: List<Run>, position: BitNumber, number: BitNumber) {
 
 pub fn Field.is_signed(self) -> Bool { @sign_bit != 0 }
 
-// The smallest value that the field can hold.
-pub fn Field.min(self) -> Value { -Value(@sign_bit) }
+// The smallest value that the field can hold, and doesn't rule out.
+pub fn Field.min(self) -> Value { @smallest }
 
-// The largest value that the field can hold.
-pub fn Field.max(self) -> Value { Value(@value_mask & ~@sign_bit) }
+// The largest value that the field can hold, and doesn't rule out.
+pub fn Field.max(self) -> Value { @largest }
 
-// Reads the field from a word, whatever the word's other bits are.
+// The field's list, in the order that it was written. It's empty if the field has none.
+pub fn Field.ruled_out(self) -> [ValueRange] { @excluded.written }
+
+// Whether the field's bits can hold the value, even if it's ruled out.
+internal fn Field.can_hold(self, value: Value) -> Bool {
+  encode(value, @value_mask, @sign_bit) is not none
+}
+
+// Reads the field from a word, whatever the word's other bits are, even if the value is ruled out.
 pub fn Field.get(self, word: u64) -> Value { decode(gather(@runs, word), @sign_bit) }
 
 // Returns the word with this field changed to value.
-pub fn Field.set(self, word: u64, value: Value) -> u64 fails DoesNotFit {
+pub fn Field.set(self, word: u64, value: Value) -> u64 fails DoesNotFit | RuledOut {
   claim if succeeds { @get(result) == value and result & ~@mask == word & ~@mask }
+  claim if is_listed(value, @ruled_out()) { fails }
   claim if value < @min() or value > @max() { fails }
   claim if value == @min() or value == @max() { succeeds }
 
-  // A value is only refused if no word at all has it.
-  claim if fails {
-    every other: u64 { @get(other) != value }
-  }
-
+  // A value is only refused if no word at all has it, or else if it's ruled out.
   claim if fails DoesNotFit(refusal) {
     refusal == DoesNotFit { field: @name, value, min: @min(), max: @max() }
+      and every other: u64 { @get(other) != value }
+  }
+
+  claim if fails RuledOut(refusal) {
+    refusal == RuledOut { field: @name, value }
+      and is_listed(value, @ruled_out())
+      and any other: u64 { @get(other) == value }
   }
 
   bits = encode(value, @value_mask, @sign_bit)
     else fail DoesNotFit { field: @name, value, min: @min(), max: @max() }
+  if @excluded.has(value) { fail RuledOut { field: @name, value } }
   changed = (word & ~@mask) | scatter(@runs, bits)
   proof gather_undoes_scatter(@runs, changed, bits)
   changed
@@ -202,6 +285,17 @@ fn highest_bit(bits: u64) -> u64 {
 }
 
 // The claims above are written in these terms.
+
+spec fn Field.accepts(self, value: Value) -> Bool {
+  encode(value, @value_mask, @sign_bit) is not none and not is_listed(value, @excluded.written)
+}
+
+// The two differ in their lists at most.
+internal spec fn Field.reads_like(self, other: Field) -> Bool {
+  (@name, @mask, @value_mask) == (other.name, other.mask, other.value_mask)
+    and @is_signed() == other.is_signed()
+    and every word: u64 { @get(word) == other.get(word) }
+}
 
 // The positions of a mask's bits, from the highest down.
 internal spec fn positions_of(mask: u64) -> [Int] {

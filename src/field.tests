@@ -47,4 +47,31 @@ test "a refusal says why" {
   odd = DoesNotFit { field: 'a', value: 3, min: -8, max: 6 }
   expect "{odd}" == "3 needs a bit that field a doesn't store"
   expect "{DoesNotFit { ..odd, value: 8 }}" == "8 doesn't fit field a, which holds -8 to 6"
+  expect "{RuledOut { field: 'a', value: -2 }}" == "-2 is ruled out for field a"
+}
+
+fn Field.without(self, ends: [(Value, Value)]) -> Field? {
+  @ruling_out(ends.map(((low, high)) => ValueRange { low, high }))
+}
+
+test "a ruled-out value can be read but not set, and is told from one that doesn't fit" {
+  field = try Field.new('a', 0b111, [3, 2, 1], true).without([(-4, 0)])
+  expect field.get(0b111) == -2 and field.set(0, 2) == 0b001
+  expect field.set(0, -2) fails RuledOut { field: 'a', value: -2 }
+  expect field.set(0, each(-3, 8)) fails DoesNotFit { min: -8, max: 6, .. }
+}
+
+test "the limits step over the list, and over the values that aren't stored" {
+  // It holds -32, -28, -24, -20, 0, 4, 8 and 12.
+  sparse = Field.new('a', 0b111, [5, 3, 2], true)
+  field = try sparse.without([(-24, -20), (12, 12), (-32, -28), (8, 12)])
+  expect field.min() == 0 and field.max() == 4
+  expect sparse.without([(0, 12), (-32, -20)]) is none
+}
+
+test "a list may leave just one end of the widest field" {
+  whole = Field.new('a', u64.max_value(), descending(64), each(false, true))
+  expect whole.without([(whole.min(), whole.max() - 1)])?.min() == whole.max()
+  expect whole.without([(whole.min() + 1, whole.max())])?.max() == whole.min()
+  expect whole.without([(whole.min(), whole.max())]) is none
 }

@@ -1,6 +1,6 @@
 // A parsed pattern, which tests words, and converts between a word and its fields' values.
 
-import ./field { DoesNotFit, Field, Value, other_bits_are_ignored }
+import ./field { DoesNotFit, Field, RuledOut, Value, other_bits_are_ignored }
 import ./fixed { Fixed }
 
 // A word is a u64.
@@ -100,7 +100,7 @@ pub fn Pattern.unpack(self, word: u64) -> FieldValues? {
 }
 
 // Builds a word from one value for each field. The bits that are written as x are 0.
-pub fn Pattern.pack(self, values: FieldValues) -> u64 fails NameError | DoesNotFit {
+pub fn Pattern.pack(self, values: FieldValues) -> u64 fails NameError | DoesNotFit | RuledOut {
   claim if succeeds { @unpack(result) == values }
   claim if succeeds { @has_no_stray_bits(result) }
 
