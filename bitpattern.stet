@@ -39,6 +39,8 @@ pub type ParseError = scan.ParseError
 // A field is unsigned and read from left to right, unless a declaration after the bits says
 // otherwise, as in "iiii 01ii; i = signed [6|3:1|5:4]". The brackets say which bit of the value
 // each of the field's letters holds.
+//
+// Another kind of declaration lists values that a field mustn't have, as in "dddd; d != 0, 8:11".
 pub fn parse(text: Str) -> Pattern fails ParseError {
   claim succeeds == grammar.is_pattern(text)
   claim if succeeds { grammar.describes(text, result) }

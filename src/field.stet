@@ -217,6 +217,13 @@ internal fn Field.can_hold(self, value: Value) -> Bool {
 // Reads the field from a word, whatever the word's other bits are, even if the value is ruled out.
 pub fn Field.get(self, word: u64) -> Value { decode(gather(@runs, word), @sign_bit) }
 
+// Whether the field's value in the word is one that isn't ruled out.
+internal fn Field.allows(self, word: u64) -> Bool {
+  claim result == not is_listed(@get(word), @ruled_out())
+
+  not @excluded.has(@get(word))
+}
+
 // Returns the word with this field changed to value.
 pub fn Field.set(self, word: u64, value: Value) -> u64 fails DoesNotFit | RuledOut {
   claim if succeeds { @get(result) == value and result & ~@mask == word & ~@mask }

@@ -1,4 +1,4 @@
-// The bits that a pattern fixes, which are all that decide what it matches.
+// The bits that a pattern fixes, which are all that decide which pattern wins.
 
 part proofs/covering
 

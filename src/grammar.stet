@@ -2,14 +2,17 @@
 // terms, and none of this is ever run. It mustn't share a helper or a constant with the parser, or
 // one slip would change both.
 
-import ./field { BitNumber, Field, has_no_repeats }
+import ./exclusions { ValueRange }
+import ./field { BitNumber, Field, Value, has_no_repeats, value_of }
 import ./pattern { Pattern }
 
 // The texts that parse accepts.
 pub spec fn is_pattern(text: Str) -> Bool {
   symbols = symbols_of(text)
   are_bits(symbols) and declarations(after_bits(text)) is some(all) and every j, declared in all {
-    fits(declared, symbols) and every i in 0..j { all[i].name != declared.name }
+    fits(declared, symbols)
+      and suits(declared.ranges, declared_for(declared.name, all), symbols)
+      and every i in 0..j { all[i].subject() != declared.subject() }
   }
 }
 
@@ -35,13 +38,15 @@ pub spec fn has_bits(pattern: Pattern, symbols: [Char]) -> Bool {
     }
 }
 
-// The field reads the bits under its letter with the order and the sign that it's declared with.
+// The field reads the bits under its letter with the order and the sign that it's declared with,
+// and has the list that it's given.
 pub spec fn is_as_declared(field: Field, symbols: [Char], all: [Declared]) -> Bool {
   declared = declared_for(field.name, all)
   field.has_layout(positions(symbols, field.name), order_of(declared, symbols), declared.is_signed)
+    and field.ruled_out() == list_for(field.name, all)
 }
 
-// The declaration is of one of the fields, and any list has a different bit for each of its
+// The declaration is of one of the fields, and any brackets have a different bit for each of its
 // letters.
 pub spec fn fits(declared: Declared, symbols: [Char]) -> Bool {
   names_a_field(declared.name)
@@ -51,13 +56,35 @@ pub spec fn fits(declared: Declared, symbols: [Char]) -> Bool {
     }
 }
 
-// A field is unsigned, unless it's declared otherwise.
-pub spec fn declared_for(name: Char, all: [Declared]) -> Declared {
-  all.first_where(declared => declared.name == name)
-    else Declared { name, is_signed: false, order: none }
+// A field with that layout can hold each end of the ranges, and some value that's in none of them.
+pub spec fn suits(ranges: [ValueRange], layout: Declared, symbols: [Char]) -> Bool {
+  ranges.is_empty()
+    or (every range in ranges {
+      (any word: u64 { value_in(word, layout, symbols) == range.low })
+        and any word: u64 { value_in(word, layout, symbols) == range.high }
+    })
+      and any word: u64 {
+        every range in ranges {
+          not (range.low <= value_in(word, layout, symbols) <= range.high)
+        }
+      }
 }
 
-// A field is read from left to right, unless it has a list.
+pub spec fn value_in(word: u64, layout: Declared, symbols: [Char]) -> Int {
+  value_of(word, positions(symbols, layout.name), order_of(layout, symbols), layout.is_signed)
+}
+
+// A field is unsigned, unless it's declared otherwise.
+pub spec fn declared_for(name: Char, all: [Declared]) -> Declared {
+  all.first_where(declared => declared.subject() == (name, false)) else Declared { name }
+}
+
+// A field rules nothing out, unless it has a list.
+pub spec fn list_for(name: Char, all: [Declared]) -> [ValueRange] {
+  (all.first_where(declared => declared.subject() == (name, true)) else Declared { name }).ranges
+}
+
+// A field is read from left to right, unless it has brackets.
 pub spec fn order_of(declared: Declared, symbols: [Char]) -> [BitNumber] {
   size = positions(symbols, declared.name).size
   declared.order else if 1 <= size <= 64 { counting(size - 1, 0) } else { [] }
@@ -111,11 +138,24 @@ pub spec fn field_names(symbols: [Char]) -> [Char] {
 // none if the text doesn't follow the rule. ASCII white space may come before any token.
 //
 //     declarations = { ";" declaration } [ ";" ]
-//     declaration  = letter "=" ( "signed" | [ "signed" ] "[" bit_list )
+//     declaration  = letter ( "=" ( "signed" | [ "signed" ] "[" bit_list ) | "!=" value_list )
 //     bit_list     = range ( "]" | "|" bit_list )
 //     range        = bit_number [ ":" bit_number ]
+//     value_list   = value_range [ "," value_list ]
+//     value_range  = number [ ":" number ]
+//
+// A number is one token: [ "-" ] ( "0b" binary_digits | "0x" hex_digits | decimal_digits ).
 
-pub spec data Declared { name: Char, is_signed: Bool, order: List<BitNumber>? }
+// A list has at least one range, and the other kind of declaration has none.
+pub spec data Declared {
+  name: Char,
+  is_signed: Bool = false,
+  order: List<BitNumber>? = none,
+  ranges: List<ValueRange> = [],
+}
+
+// The field that it's about, and whether it's a list.
+pub spec fn Declared.subject(self) -> (Char, Bool) { (@name, not @ranges.is_empty()) }
 
 pub spec fn declarations(text: [u8]) -> [Declared]? {
   decreases text.size
@@ -132,6 +172,11 @@ pub spec fn declaration(text: [u8]) -> (Declared, [u8])? {
   claim if result is some((_, rest)) { rest.size < text.size }
 
   name = Char(try text.first())
+  if after("!=", text[1..]) is some(listed) {
+    (ranges, rest) = try value_list(listed)
+    return (Declared { name, ranges }, rest)
+  }
+
   value = try after("=", text[1..])
   is_signed = after("signed", value) is not none
   unsigned = after("signed", value) else value
@@ -140,11 +185,7 @@ pub spec fn declaration(text: [u8]) -> (Declared, [u8])? {
     return (Declared { name, is_signed, order }, rest)
   }
 
-  if is_signed {
-    (Declared { name, is_signed, order: none }, unsigned.trim_start())
-  } else {
-    none
-  }
+  if is_signed { (Declared { name, is_signed }, unsigned.trim_start()) } else { none }
 }
 
 pub spec fn bit_list(text: [u8]) -> ([BitNumber], [u8])? {
@@ -187,6 +228,53 @@ pub spec fn bit_number(text: [u8]) -> (BitNumber, [u8])? {
   if 0 <= number <= 63 { (number, start[end..]) } else { none }
 }
 
+pub spec fn value_list(text: [u8]) -> ([ValueRange], [u8])? {
+  decreases text.size
+  claim if result is some((ranges, rest)) { ranges.size > 0 and rest.size <= text.size }
+
+  (first, next) = try value_range(text)
+  more = after(",", next) else return ([first], next.trim_start())
+  (others, rest) = try value_list(more)
+  ([first] + others, rest)
+}
+
+pub spec fn value_range(text: [u8]) -> (ValueRange, [u8])? {
+  claim if result is some((_, rest)) { rest.size <= text.size }
+
+  (first, next) = try number(text)
+  more = after(":", next) else return (ValueRange { low: first, high: first }, next.trim_start())
+  (last, rest) = try number(more)
+  (ValueRange { low: min(first, last), high: max(first, last) }, rest)
+}
+
+pub spec fn number(text: [u8]) -> (Value, [u8])? {
+  claim if result is some((_, rest)) { rest.size <= text.size }
+
+  start = text.trim_start()
+  positive = start.strip_prefix("-") else return magnitude(start)
+  (size, rest) = try magnitude(positive)
+  (-size, rest)
+}
+
+// No field holds a number that needs more than 64 bits.
+pub spec fn magnitude(text: [u8]) -> (Value, [u8])? {
+  claim if result is some((size, rest)) { 0 <= size < 1 << 64 and rest.size <= text.size }
+
+  if text.strip_prefix("0b") is some(rest) { return numeral(rest, 2, binary_digits) }
+  if text.strip_prefix("0x") is some(rest) { return numeral(rest, 16, hex_digits) }
+  numeral(text, 10, decimal_digits)
+}
+
+pub spec fn numeral(text: [u8], radix: Int, digits: AsciiSet) -> (Value, [u8])? {
+  claim if result is some((size, rest)) { 0 <= size < 1 << 64 and rest.size <= text.size }
+
+  end = text.skip(0, digits)
+  size = value_of_digits(text[..end], radix)
+  if end > 0 and 0 <= size < 1 << 64 { (size, text[end..]) } else { none }
+}
+
+const binary_digits = ascii_set("01")
 const decimal_digits = ascii_set("0123456789")
+const hex_digits = ascii_set("0123456789abcdefABCDEF")
 
 pub spec fn after(token: [u8], text: [u8]) -> [u8]? { text.trim_start().strip_prefix(token) }

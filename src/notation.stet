@@ -3,16 +3,35 @@
 part proofs/reading
 
 import scan { ParseError, Scanner }
-import ./field { BitNumber, Field, has_no_repeats, positions_of }
+import ./exclusions { ValueRange }
+import ./field { BitNumber, DoesNotFit, Field, Value, has_no_repeats, positions_of }
 import ./fixed { Fixed }
 import ./grammar
 import ./pattern { Pattern, Width, bits_above, max_width }
 
 const digits = ascii_set("0123456789")
+const binary_digits = ascii_set("01")
+const hex_digits = ascii_set("0123456789ABCDEFabcdef")
 
-// What follows a semicolon, as in "i = signed [4:1|5]". The defaults describe a field that has no
-// declaration. The offset is where it starts in the text.
-data Declaration { offset: Size = 0, is_signed: Bool = false, order: List<BitNumber>? = none }
+// What follows a semicolon, as in "i = signed [4:1|5]" or "i != 0, 8:11". The defaults describe a
+// field that has no declaration. The offset is where it starts in the text.
+data Declaration {
+  offset: Size = 0,
+  is_signed: Bool = false,
+  order: List<BitNumber>? = none,
+  items: List<Item> = [],
+}
+
+// The letter that a declaration is about, and whether it's a list.
+type Subject = (Char, Bool)
+
+// A range in a list, with its ends as they're written. A number that stands alone is both ends.
+data Item { first: Number, last: Number }
+data Number { offset: Size, value: Value }
+
+fn Item.range(self) -> ValueRange {
+  ValueRange { low: min(@first.value, @last.value), high: max(@first.value, @last.value) }
+}
 
 pub fn parse(text: Str) -> Pattern fails ParseError {
   claim succeeds == grammar.is_pattern(text)
@@ -42,22 +61,25 @@ pub fn parse(text: Str) -> Pattern fails ParseError {
     }
 
     if not is_field_name(name) or fields.any(each => each.name == name) { continue }
-    declared = declarations.get(name) else Declaration {}
+    declared = declarations.get((name, false)) else Declaration {}
     mask = mask_of(symbols, name)
     proof mask_has_positions(mask, symbols, name)
     order = declared.order else bit_range(mask.count_ones() - 1, 0)
     spec meant = grammar.declared_for(name, all)
     prove declared.says(meant) and meant.name == name
     prove every each in all {
-      if each.name == name { each == meant }
+      if each.subject() == (name, false) { each == meant }
     }
 
     prove order == grammar.order_of(meant, written)
     prove grammar.fits(meant, written)
       == (order.size == positions_of(mask).size and has_no_repeats(order))
-    fields.push(Field.new(name, mask, order, declared.is_signed) catch problem {
+    var field = Field.new(name, mask, order, declared.is_signed) catch problem {
       fail input.error_at(declared.offset, "the declaration of {name} {problem}")
-    })
+    }
+
+    if declarations.get((name, true)) is some(list) { field = with_list(field, list, input) }
+    fields.push(field)
   }
 
   // Each bit has just one symbol, so the masks are apart, as Pattern.new requires.
@@ -70,6 +92,23 @@ pub fn parse(text: Str) -> Pattern fails ParseError {
 
   ones = mask_of(symbols, '1')
   Pattern.new(symbols.size, Fixed { mask: mask_of(symbols, '0') | ones, bits: ones }, fields)
+}
+
+// A list may come before the field's sign and order, so it's only checked once they're known.
+fn with_list(field: Field, list: Declaration, input: Scanner) -> Field fails ParseError {
+  for item in list.items {
+    check_fit(field, item.first, input)
+    check_fit(field, item.last, input)
+  }
+
+  field.ruling_out(list.items.map(item => item.range()))
+    else fail input.error_at(list.offset, "the list leaves field {field.name} no value")
+}
+
+fn check_fit(field: Field, number: Number, input: Scanner) fails ParseError {
+  if field.can_hold(number.value) { return }
+  misfit = DoesNotFit { field: field.name, value: number.value, min: field.min(), max: field.max() }
+  fail input.error_at(number.offset, "{misfit}")
 }
 
 // Returns the digit or letter for each bit, from the highest down. bits is where the text starts,
@@ -99,14 +138,14 @@ fn read_symbols(bits: Str) -> List<Char> fails ParseError {
   symbols
 }
 
-fn read_declarations(edit input: Scanner, symbols: [Char]) -> Map<Char, Declaration>
+fn read_declarations(edit input: Scanner, symbols: [Char]) -> Map<Subject, Declaration>
     fails ParseError {
   proved require has_no_comments(input)
   spec expected = grammar.declarations(old input.rest)
   claim succeeds == (expected is some(all) and are_plausible(all, symbols))
   claim if succeeds { expected is some(all) and stands_for(result, all) }
 
-  var declarations = Map<Char, Declaration>()
+  var declarations = Map<Subject, Declaration>()
   spec var done = List<grammar.Declared>(), unread = input.rest.bytes
   while input.eat_token(";") and input.skip_to_token() is some(letter) {
     invariant has_no_comments(input)
@@ -138,8 +177,12 @@ fn read_declarations(edit input: Scanner, symbols: [Char]) -> Map<Char, Declarat
       fail input.error("expected the letter of one of the pattern's fields")
     }
 
-    if declarations.has(name) { fail input.error("field {name} is declared twice") }
-    declarations[name] = read_declaration(edit input)
+    is_list = input.rest.bytes[1..].trim_start().starts_with("!=")
+    if declarations.has((name, is_list)) {
+      fail input.error("field {name} {if is_list { "has two lists" } else { "is declared twice" }}")
+    }
+
+    declarations[(name, is_list)] = read_declaration(edit input)
     spec done += if next is some((declared, _)) { [declared] } else { [] }
     spec unread = input.rest.bytes
   }
@@ -173,6 +216,7 @@ fn read_declaration(edit input: Scanner) -> Declaration fails ParseError {
   offset = input.offset()
   _ = input.next()
   prove input.rest == (old input.rest)[1..]
+  if input.eat_token("!=") { return Declaration { offset, items: read_items(edit input) } }
   input.expect_token("=")
   spec value = input.rest
   prove grammar.after("=", (old input.rest)[1..]) == value
@@ -245,6 +289,75 @@ fn read_bit_number(edit input: Scanner) -> BitNumber fails ParseError {
   prove written == text[..end] and input.rest == text[end..]
   if written.to_int() is some(number) and 0 <= number < max_width { return number }
   fail input.error_at(start, "expected a bit number from 0 to {max_width - 1}")
+}
+
+// Reads what follows the != of a list such as "d != 0, 8:11".
+fn read_items(edit input: Scanner) -> List<Item> fails ParseError {
+  proved require has_no_comments(input)
+  spec expected = grammar.value_list(old input.rest)
+  claim input.remaining() <= (old input).remaining()
+  claim has_no_comments(input)
+  claim succeeds == (expected is not none)
+  claim if succeeds {
+    expected is some((ranges, rest)) and ranges_of(result) == ranges and input.rest == rest
+  }
+
+  var items = List<Item>()
+  loop {
+    invariant has_no_comments(input)
+
+    // What's been read, and then what's left, make up the grammar's list.
+    invariant match grammar.value_list(input.rest) {
+      some((ranges, rest)) =>
+        expected is some(whole) and whole.0 == ranges_of(items) + ranges and whole.1 == rest
+      none => expected is none
+    }
+
+    first = read_number(edit input)
+    last = if input.eat_token(":") { read_number(edit input) } else { first }
+    items.push(Item { first, last })
+    if not input.eat_token(",") { return items }
+  }
+}
+
+fn read_number(edit input: Scanner) -> Number fails ParseError {
+  proved require has_no_comments(input)
+  spec expected = grammar.number(old input.rest)
+  claim input.remaining() <= (old input).remaining()
+  claim has_no_comments(input)
+  claim succeeds == (expected is not none)
+  claim if succeeds { expected == (result.value, input.rest) }
+
+  _ = input.skip_to_token()
+  offset = input.offset()
+  is_negative = input.eat("-")
+  (radix, numerals) = if input.eat("0b") {
+    (2, binary_digits)
+  } else if input.eat("0x") {
+    (16, hex_digits)
+  } else {
+    (10, digits)
+  }
+
+  written = input.eat_while(numerals)
+  if written.is_empty() {
+    fail input.error_at(offset, "expected a number such as 9, -0b11 or 0x1F")
+  }
+
+  size = to_u64(written, radix) else fail input.error_at(offset, "no field can hold this number")
+  Number { offset, value: if is_negative { -Value(size) } else { size } }
+}
+
+// std only reads a binary or hexadecimal number that fits in an Int.
+fn to_u64(written: [u8], radix: Int) -> u64? {
+  proved require radix == 2 or radix == 10 or radix == 16
+
+  var number: u64 = 0
+  for digit in written {
+    number = try u64.of(Value(number) * radix + try digit.to_digit(radix))
+  }
+
+  number
 }
 
 // Counts up or down from first to last, and includes both.

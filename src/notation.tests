@@ -69,3 +69,54 @@ test "a bit number has to be one of a u64's" {
 expect parse(
   each("aa; a signed", "aa; a = [1:0", "aa; a = signedly", "aa; a = [1:0] 1")
 ) fails ParseError { .. }
+
+fn list_of(text: Str) -> List<(Value, Value)> {
+  parse(text).fields[0].ruled_out().map(range => (range.low, range.high))
+}
+
+test "a list comes back in the order written, with the low end of each item first" {
+  expect list_of("dddd; d != 0, 2, 8:11") == [(0, 0), (2, 2), (8, 11)]
+  expect list_of("dddd;d!=11:8,2,2,3:9;") == [(8, 11), (2, 2), (2, 2), (3, 9)]
+  expect list_of("dddd") == []
+}
+
+test "a number is decimal, binary or hexadecimal, and may be negative" {
+  expect list_of("aaaaa; a != {each("26", "026", "0b11010", "0x1a", "0x001A")}") == [(26, 26)]
+  expect list_of("aaaaa; a = signed; a != {each("-11", "-0b1011", "-0xB")}") == [(-11, -11)]
+  expect list_of("a; a != -0") == [(0, 0)]
+}
+
+test "a list may have the ends of the widest fields" {
+  whole = "a".repeat(64)
+  top = each("18446744073709551615", "0xFFFFffffFFFFffff", "0b" + "1".repeat(64))
+  expect list_of("{whole}; a != {top}") == [(u64.max_value(), u64.max_value())]
+  expect list_of("{whole}; a = signed; a != -0x8000000000000000:0") == [(Int.min_value(), 0)]
+}
+
+test "a list may come before or after the sign and order" {
+  expect parse("aa; a != -4; a = signed [2:1]") == parse("aa; a = signed [2:1]; a != -4")
+}
+
+test "a bad list is refused, with where and why" {
+  expect complaint("cccc; c != 1111") == "12: 1111 doesn't fit field c, which holds 0 to 15"
+  expect complaint("cccc; c = signed; c != 0b1111")
+    == "24: 15 doesn't fit field c, which holds -8 to 7"
+  expect complaint("aa; a = [2:1]; a != 1") == "21: 1 needs a bit that field a doesn't store"
+  expect complaint("aa; a != 0, 1:-1") == "15: -1 doesn't fit field a, which holds 0 to 3"
+  expect complaint("aa; a = [2:1]; a != 0:2, 4:6") == "16: the list leaves field a no value"
+  expect complaint("aa; b != 0") == "5: expected the letter of one of the pattern's fields"
+  expect complaint("aa; a != 0; a != 1") == "13: field a has two lists"
+  expect complaint("aa; a !=") == "9: expected a number such as 9, -0b11 or 0x1F"
+  expect complaint("aa; a != 1,") == "12: expected a number such as 9, -0b11 or 0x1F"
+}
+
+test "a number that's misspelled, or too large for any field, is pointed to" {
+  expect complaint("aa; a != {each("-", "- 1", "--1", "+1", "0x", "0b2", "0x-1", "a")}")
+    == "10: expected a number such as 9, -0b11 or 0x1F"
+  expect complaint("aa; a != {each("18446744073709551616", "-0x1" + "0".repeat(40))}")
+    == "10: no field can hold this number"
+}
+
+expect parse(
+  "aa; a {each("! = 1", "!= 0X1", "!= 0B1", "!= 0b12", "!= 0_1", "!= 1 2", "!= 0:1:2")}"
+) fails ParseError { .. }

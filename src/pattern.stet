@@ -1,5 +1,6 @@
 // A parsed pattern, which tests words, and converts between a word and its fields' values.
 
+import ./exclusions { is_listed }
 import ./field { DoesNotFit, Field, RuledOut, Value, other_bits_are_ignored }
 import ./fixed { Fixed }
 
@@ -16,8 +17,11 @@ pub type Pattern {
   pub readonly bits: u64,
   // In the order that their letters first appear.
   pub readonly fields: List<Field>,
+  // This saves a pattern with no lists from looking at its fields to match a word.
+  has_lists: Bool,
 } where bits & ~mask == 0
   claim is_laid_out(@width, @mask, @fields)
+  claim @has_lists == any each in @fields { not each.ruled_out().is_empty() }
 
 // Each field has a letter and bits of its own, and nothing is above the width.
 internal spec fn is_laid_out(width: Width, mask: u64, fields: [Field]) -> Bool {
@@ -47,14 +51,23 @@ NameError is Shown {
 internal fn Pattern.new(width: Width, digits: Fixed, take fields: List<Field>) -> Pattern {
   proved require is_laid_out(width, digits.mask, fields)
 
-  Pattern { width, mask: digits.mask, bits: digits.bits, fields }
+  has_lists = fields.any(each => not each.ruled_out().is_empty())
+  Pattern { width, mask: digits.mask, bits: digits.bits, fields, has_lists }
 }
 
-// Whether the word has the pattern's digits, and no bit set above its width.
+// Whether the word has the pattern's digits, no bit set above its width, and no value that's ruled
+// out.
 pub fn Pattern.matches(self, word: u64) -> Bool {
-  claim result == (word & @mask == @bits and word < 1 << @width)
+  claim result == (word & @mask == @bits and word < 1 << @width and @rules_nothing_out(word))
 
-  @fixed().matches(word)
+  @fixed().matches(word) and @allows(word)
+}
+
+// Whether the lists allow the word, whatever its other bits are.
+internal fn Pattern.allows(self, word: u64) -> Bool {
+  claim result == @rules_nothing_out(word)
+
+  not @has_lists or @fields.all(each => each.allows(word))
 }
 
 // Whether this is a special case of other: it's as wide, has all of other's digits, and has more.
@@ -63,9 +76,9 @@ pub fn Pattern.wins_over(self, other: Pattern) -> Bool {
   spec has_more = @mask & ~other.mask != 0
   claim result == (@width == other.width and has_the_same and has_more)
 
-  // A winner only ever takes over words that the other pattern matched.
+  // A winner only ever takes over words that the other pattern matched, or rules out by a list.
   claim every word: u64 {
-    if result and @matches(word) { other.matches(word) }
+    if result and @matches(word) { other.matches(word) == other.rules_nothing_out(word) }
   }
 
   @width == other.width and @fixed().wins_over(other.fixed())
@@ -103,6 +116,9 @@ pub fn Pattern.unpack(self, word: u64) -> FieldValues? {
 pub fn Pattern.pack(self, values: FieldValues) -> u64 fails NameError | DoesNotFit | RuledOut {
   claim if succeeds { @unpack(result) == values }
   claim if succeeds { @has_no_stray_bits(result) }
+  claim every each in @fields {
+    if values.get(each.name) is some(value) and is_listed(value, each.ruled_out()) { fails }
+  }
 
   // The values of a word that matches are never refused.
   claim if fails {
@@ -124,6 +140,14 @@ pub fn Pattern.pack(self, values: FieldValues) -> u64 fails NameError | DoesNotF
     }
   }
 
+  claim if fails RuledOut(refusal) {
+    values.get(refusal.field) == refusal.value and any each in @fields {
+      each.name == refusal.field
+        and is_listed(refusal.value, each.ruled_out())
+        and any other: u64 { each.get(other) == refusal.value }
+    }
+  }
+
   for name, _ in values {
     if @field(name) is none { fail NameError.unknown(name) }
   }
@@ -131,8 +155,9 @@ pub fn Pattern.pack(self, values: FieldValues) -> u64 fails NameError | DoesNotF
   var word = @bits
   for at, each in @fields {
     // The word keeps its digits, and the values that have been written so far.
-    invariant @matches(word)
+    invariant @fixed().matches(word)
       and every i in 0..at { values.get(@fields[i].name) == @fields[i].get(word) }
+    invariant every i in 0..at { not is_listed(@fields[i].get(word), @fields[i].ruled_out()) }
 
     value = values.get(each.name) else fail NameError.missing(each.name)
     spec before = word
@@ -142,6 +167,11 @@ pub fn Pattern.pack(self, values: FieldValues) -> u64 fails NameError | DoesNotF
 
   proof unpacks_to(self, word, values)
   word
+}
+
+// No field's value in the word is in that field's list.
+pub spec fn Pattern.rules_nothing_out(self, word: u64) -> Bool {
+  every each in @fields { not is_listed(each.get(word), each.ruled_out()) }
 }
 
 // Each bit that's set is written as 1, or belongs to a field.
@@ -177,7 +207,7 @@ pub proof fn setting_is_independent(pattern: Pattern, at: Size, word: u64, value
 internal proof fn fields_are_independent(pattern: Pattern, at: Size, before: u64, after: u64) {
   require at < pattern.fields.size
   require after & ~pattern.fields[at].mask == before & ~pattern.fields[at].mask
-  claim pattern.matches(after) == pattern.matches(before) by {
+  claim pattern.fixed().matches(after) == pattern.fixed().matches(before) by {
     // The field is clear of the digits, and of the zeros above the width.
     prove pattern.fields[at].mask & pattern.mask == 0
       and pattern.fields[at].mask & bits_above(pattern.width) == 0

@@ -54,3 +54,46 @@ test "a pattern wins only if it has all the same digits and more" {
   expect parse("110x").wins_over(parse(each("1a0a", "11xx", "xxxx")))
   expect not parse("110x").wins_over(parse(each("110a", "1101", "0xxx", "xxx1", "xxxxx")))
 }
+
+test "a move from register 0 is neither packed nor matched, though its field can be read" {
+  move = parse("100 0 ddddd sssss 10; s != 0")
+  expect move.pack(Map.of_pairs([('d', 5), ('s', 1)])) == 0x8286
+  expect move.pack(Map.of_pairs([('d', 5), ('s', 0)])) fails RuledOut { field: 's', value: 0 }
+  expect move.pack(Map.of_pairs([('d', 5), ('s', 32)])) fails DoesNotFit {
+    field: 's',
+    value: 32,
+    ..,
+  }
+
+  expect not move.matches(0x8282) and move.unpack(0x8282) is none
+  source = try move.field('s')
+  expect source.get(0x8282) == 0 and source.min() == 1 and source.max() == 31
+}
+
+test "the leftmost fault is named, whether it's ruled out or doesn't fit" {
+  lui = parse("011 i ddddd iiiii 01; d != 0, 2; i != 0; i = signed [17:12]")
+  values = FieldValues.of_pairs([('i', -4096), ('d', 1)])
+  expect lui.pack(values) == 0x70FD and lui.unpack(0x70FD) == values
+  expect (try lui.field('d')).set(0x70FD, 2) fails RuledOut { field: 'd', value: 2 }
+  expect lui.pack(Map.of_pairs([('i', 0), ('d', 32)])) fails RuledOut { field: 'i', value: 0 }
+  expect lui.pack(Map.of_pairs([('i', 1), ('d', 2)])) fails DoesNotFit { field: 'i', value: 1, .. }
+  expect lui.pack(Map.of_pairs([('i', 0)])) fails RuledOut { field: 'i', .. }
+  expect lui.pack(Map.of_pairs([('d', 2)])) fails NameError.missing('i')
+  expect lui.pack(Map.of_pairs([('i', 0), ('q', 0)])) fails NameError.unknown('q')
+}
+
+test "a list is of values, after the sign and order are applied" {
+  even = parse("aaaa; a = signed [4:1]; a != -2:-16, 0xE")
+  for word in 0..16 { expect even.matches(u64(word)) == (word <= 6) }
+  field = even.fields[0]
+  expect field.min() == 0 and field.max() == 12
+  expect field.ruled_out().map(range => (Int(range.low), Int(range.high))) == [(-16, -2), (14, 14)]
+  expect field.set(0, -4) fails RuledOut { field: 'a', value: -4 }
+  expect field.set(0, -3) fails DoesNotFit { field: 'a', value: -3, min: 0, max: 12 }
+}
+
+test "a list fixes no bits, even if it leaves one value" {
+  single = parse("1aa; a != 0:2")
+  expect single.mask == 0b100 and single.bits == 0b100
+  expect not single.wins_over(parse("1aa")) and parse("100").wins_over(single)
+}

@@ -12,15 +12,17 @@ spec fn has_no_comments(input: Scanner) -> Bool {
 }
 
 spec fn Declaration.says(self, declared: grammar.Declared) -> Bool {
-  @is_signed == declared.is_signed and @order == declared.order
+  @is_signed == declared.is_signed
+    and @order == declared.order
+    and ranges_of(@items) == declared.ranges
 }
 
-spec fn stands_for(found: Map<Char, Declaration>, all: [grammar.Declared]) -> Bool {
+spec fn stands_for(found: Map<Subject, Declaration>, all: [grammar.Declared]) -> Bool {
   (every declared in all {
-    found.get(declared.name) is some(each) and each.says(declared)
+    found.get(declared.subject()) is some(each) and each.says(declared)
   })
-    and every name, _ in found {
-      any declared in all { declared.name == name }
+    and every subject, _ in found {
+      any declared in all { declared.subject() == subject }
     }
 }
 
@@ -30,7 +32,7 @@ spec fn are_plausible(all: [grammar.Declared], symbols: [Char]) -> Bool {
     grammar.names_a_field(declared.name)
       and symbols.has(declared.name)
       and (declared.order?.size else 0) <= 64
-      and every i in 0..j { all[i].name != declared.name }
+      and every i in 0..j { all[i].subject() != declared.subject() }
   }
 }
 
@@ -77,3 +79,5 @@ proof fn empty_mask_is_zero(mask: u64) {
   require every k in 0..64 { not has_bit(mask, k) }
   claim mask == 0 by bits
 }
+
+spec fn ranges_of(items: [Item]) -> [ValueRange] { items.map(item => item.range()) }
