@@ -10,7 +10,7 @@ pub type Table {
   // Every row, with special cases above general ones: those that fix more bits come first, and ties
   // keep the table's order. Being higher here doesn't make a pattern win.
   pub readonly ranking: List<Size>,
-  // Its positions are those of the ranking.
+  // Its positions are those of the ranking. It knows the rows' digits, but not their lists.
   index: Index,
 }
   claim every each in @patterns { each.width == @patterns[0].width }
@@ -19,7 +19,7 @@ pub type Table {
   claim every word: u64 {
     every position: Size {
       @index.accepts(word, position)
-        == (position < @ranking.size and @patterns[@ranking[position]].matches(word))
+        == (position < @ranking.size and @patterns[@ranking[position]].fixed().matches(word))
     }
   }
 
@@ -93,9 +93,9 @@ pub fn Table.lookup(self, word: u64) -> Size? fails Overlap {
 
   claim if fails Overlap(tie) { @are_top_contenders(tie.first, tie.second, word) }
 
-  var position = try @index.next_match(word, 0)
+  var position = try @next_match(word, 0)
   leader = @ranking[position]
-  while @index.next_match(word, position + 1) is some(next) {
+  while @next_match(word, position + 1) is some(next) {
     invariant position < @ranking.size and @patterns[leader].matches(word)
 
     // The leader is the highest-ranked match, so no other wins over it.
@@ -143,7 +143,7 @@ pub fn Table.matching(self, word: u64) -> List<Size> {
   claim result == @ranking.filter(row => @patterns[row].matches(word))
 
   var rows = List<Size>(), start: Size = 0
-  while @index.next_match(word, start) is some(position) {
+  while @next_match(word, start) is some(position) {
     invariant rows == @ranking[..start].filter(row => @patterns[row].matches(word))
 
     prove @ranking[start..position].filter(row => @patterns[row].matches(word)) == []
@@ -155,6 +155,25 @@ pub fn Table.matching(self, word: u64) -> List<Size> {
   prove every at in start..@ranking.size { not @patterns[@ranking[at]].matches(word) }
   prove @ranking[start..].filter(row => @patterns[row].matches(word)) == []
   rows
+}
+
+// Returns the first position in the ranking, from start on, whose row matches the word.
+fn Table.next_match(self, word: u64, start: Size) -> Size? {
+  // This stands alone so that a plain check, such as `stet add`'s, sees that callers' loops end.
+  claim if result is some(position) { start <= position < @ranking.size }
+
+  claim if result is some(position) { @patterns[@ranking[position]].matches(word) }
+  claim every skipped in start..(result else @ranking.size) {
+    not @patterns[@ranking[skipped]].matches(word)
+  }
+
+  var next = start
+  while @index.next_match(word, next) is some(position) {
+    if @patterns[@ranking[position]].allows(word) { return position }
+    next = position + 1
+  }
+
+  none
 }
 
 // Returns each pair of rows whose overlap is unresolved, in the table's order: neither wins over

@@ -95,3 +95,15 @@ test "each row of a long table wins its own word over the catch-all" {
   long = Table.new(rows + [parse("x".repeat(64))])
   for top in 0..256 { expect long.lookup(u64(top) << 56) == min(top, 200) }
 }
+
+test "a word that a special case rules out falls to the general case" {
+  nested = table_of(["xxx", "1aa; a != 2:3", "10a; a != 1"])
+  expect nested.ranking == [2, 1, 0]
+  expect nested.lookup(0b100) == 2 and nested.lookup(0b101) == 1 and nested.lookup(0b110) == 0
+  expect nested.matching(0b101) == [1, 0]
+}
+
+test "a special case keeps a word that its general case rules out" {
+  nested = table_of(["aa; a != 2:3", "11"])
+  expect nested.lookup(0b11) == 1 and nested.lookup(0b10) is none
+}
