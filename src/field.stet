@@ -3,6 +3,7 @@
 part proofs/runs, proofs/weights
 
 import ./exclusions { Exclusions, ValueRange, is_listed }
+import ./fixed { Fixed }
 
 // A field may hold any u64 or any Int, and this is the one type that has room for both.
 pub type Value = i128
@@ -222,6 +223,31 @@ internal fn Field.allows(self, word: u64) -> Bool {
   claim result == not is_listed(@get(word), @ruled_out())
 
   not @excluded.has(@get(word))
+}
+
+// What a field's list says of all the words in a region. If it's too soon to tell, this has the
+// most significant of the field's bits that the region leaves open.
+internal type Verdict = allowed | ruled_out | depends_on(u64)
+
+// It goes by the smallest and the largest value that the field has in the region.
+internal fn Field.verdict(self, region: Fixed) -> Verdict {
+  claim if result is :depends_on(open) { open != 0 and open & region.mask == 0 }
+  claim if result is :depends_on(_) { @mask != 0 }
+  claim every word: u64 {
+    if result is not :depends_on(_) and region.keeping(@mask).matches(word) {
+      @allows(word) == (result is :allowed)
+    }
+  }
+
+  bits = gather(@runs, region.bits)
+  open = @value_mask & ~gather(@runs, region.mask)
+  low = decode(bits | (open & @sign_bit), @sign_bit)
+  high = decode(bits | (open & ~@sign_bit), @sign_bit)
+  match @excluded.share_of(low, high) {
+    :nothing => :allowed
+    :everything => :ruled_out
+    :mixed => :depends_on(scatter(@runs, highest_bit(open)))
+  }
 }
 
 // Returns the word with this field changed to value.

@@ -93,9 +93,12 @@ fn search(region: Fixed, covers: [Fixed], levels_left: BitCount = 64) -> Finding
 pub spec fn Fixed.open_count(self) -> Int { (~@mask).count_ones() }
 
 // Also fixes the bits of mask, which have to be open, to what they are in word.
-fn Fixed.narrowed(self, mask: u64, word: u64) -> Fixed {
+pub fn Fixed.narrowed(self, mask: u64, word: u64) -> Fixed {
   Fixed { mask: @mask | mask, bits: @bits | (word & mask) }
 }
+
+// Leaves open the bits that aren't in mask.
+pub fn Fixed.keeping(self, mask: u64) -> Fixed { Fixed { mask: @mask & mask, bits: @bits & mask } }
 
 // The bits that some cover fixes to 0, and those that some cover fixes to 1.
 fn digits_used(covers: [Fixed]) -> (u64, u64) {

@@ -1,5 +1,6 @@
 // A parsed pattern, which tests words, and converts between a word and its fields' values.
 
+import ./covers { Cover }
 import ./exclusions { is_listed }
 import ./field { DoesNotFit, Field, RuledOut, Value, other_bits_are_ignored }
 import ./fixed { Fixed }
@@ -185,6 +186,15 @@ pub spec fn Pattern.has_no_stray_bits(self, word: u64) -> Bool {
 
 // The digits, along with the zeros above the pattern's width.
 internal fn Pattern.fixed(self) -> Fixed { Fixed { mask: @mask | bits_above(@width), bits: @bits } }
+
+// The words that it matches, for the search for overlaps.
+internal fn Pattern.cover(self) -> Cover {
+  claim result.digits == @fixed()
+  claim every word: u64 { result.matches(word) == @matches(word) }
+
+  listed = @fields.filter(each => not each.ruled_out().is_empty())
+  Cover { digits: @fixed(), lists: listed.map(each => Frozen.of(each)) }
+}
 
 internal fn bits_above(width: Width) -> u64 { ~(u64.max_value() >> (max_width - width)) }
 

@@ -1,7 +1,7 @@
 // A table of patterns, which decides between those that match the same word. A pattern is known by
 // its row, which is its position in the list that the table was made from.
 
-import ./fixed { Fixed, uncovered_word }
+import ./covers { Cover, uncovered_word }
 import ./index { Index }
 import ./pattern { Pattern, Width }
 
@@ -184,7 +184,7 @@ pub fn Table.overlaps(self) -> List<Overlap> {
   claim every first in 0..@patterns.size { @has_reported(result, first, @patterns.size) }
   claim is_in_table_order(result)
 
-  rows = @patterns.map(each => each.fixed())
+  rows = @patterns.map(each => each.cover())
   var found = List<Overlap>()
   for first in 0..rows.size {
     special_cases = rows.filter(each => each.wins_over(rows[first]))
@@ -214,7 +214,7 @@ pub fn Table.overlaps(self) -> List<Overlap> {
 
 // Returns a word that a and b both match, unless one of them wins, or each word that they share is
 // matched by one of the others that wins over both.
-fn contested_word(a: Fixed, b: Fixed, others: [Fixed]) -> u64? {
+fn contested_word(a: Cover, b: Cover, others: [Cover]) -> u64? {
   claim if result is some(word) { is_contested(a, b, others, word) }
   claim if result is none {
     every word: u64 { not is_contested(a, b, others, word) }
@@ -293,8 +293,8 @@ pub spec fn Table.is_unresolved(self, first: Int, second: Int, word: u64) -> Boo
     }
 }
 
-// The same as is_unresolved, for the bits that the patterns fix.
-spec fn is_contested(a: Fixed, b: Fixed, others: [Fixed], word: u64) -> Bool {
+// The same as is_unresolved, for the patterns' covers.
+spec fn is_contested(a: Cover, b: Cover, others: [Cover], word: u64) -> Bool {
   a.matches(word)
     and b.matches(word)
     and not a.wins_over(b)

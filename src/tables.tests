@@ -107,3 +107,50 @@ test "a special case keeps a word that its general case rules out" {
   nested = table_of(["aa; a != 2:3", "11"])
   expect nested.lookup(0b11) == 1 and nested.lookup(0b10) is none
 }
+
+test "rows that their lists keep apart don't overlap" {
+  apart = table_of(["cccc 101x; c != 0b1111", "1111 xxxx"])
+  expect apart.overlaps() == [] and apart.lookup(0xEA) == 0 and apart.lookup(0xFA) == 1
+}
+
+test "a list doesn't make a row win" {
+  tied = table_of(["1aa", "1aa; a != 0:2"])
+  expect tied.overlaps() == [Overlap { first: 0, second: 1, word: 0b111 }]
+  expect tied.ranking == [0, 1] and tied.lookup(0b110) == 0
+}
+
+test "a special case only resolves an overlap on the words that it really matches" {
+  tie = Overlap { first: 0, second: 1, word: 0b1111 }
+  crossing = table_of(["1xaa", "x1aa", "11aa; a != 3"])
+  expect crossing.overlaps() == [tie] and crossing.lookup(0b1110) == 2
+  expect crossing.lookup(0b1111) fails Overlap { first: 0, second: 1, word: 0b1111 }
+
+  resolved = table_of(["1xaa; a != 3", "x1aa", "11aa; a != 3"])
+  expect resolved.overlaps() == [] and resolved.lookup(0b1111) == 1
+}
+
+test "ranges of 64 bits are kept apart, or meet at one word" {
+  whole = "a".repeat(64)
+  expect table_of(["{whole}; a != 1:0xFFFFFFFFFFFFFFFF", "{whole}; a != 0"]).overlaps() == []
+  expect table_of(["{whole}; a != 1:0xFFFFFFFFFFFFFFFE", "{whole}; a != 0"]).overlaps()
+    == [Overlap { first: 0, second: 1, word: u64.max_value() }]
+}
+
+// Fifteen decimal digits, of which the last has that list.
+fn decimal_digits(last_list: Str) -> Text {
+  names = "abcdefghijklmno".char_list()
+  bits = names.map(name => "{name}".repeat(4)).join(" ")
+  bits + names.map(name => "; {name} != {if name == 'o' { last_list } else { "10:15" }}").join("")
+}
+
+test "lists in fifteen fields resolve an overlap, or leave a word" {
+  digits = decimal_digits("10:15")
+  expect table_of(["1x{digits}", "x1{digits}", "11{digits}"]).overlaps() == []
+
+  found = table_of(["1x{digits}", "x1{digits}", "11{decimal_digits("9:15")}"]).overlaps()
+  expect found.map(overlap => (overlap.first, overlap.second)) == [(0, 1)]
+  shown = found[0].word.hex(16)
+  expect shown.starts_with("3")
+    and shown.bytes.all(digit => digit.is_digit())
+    and shown.ends_with("9")
+}

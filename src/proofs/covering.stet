@@ -12,9 +12,6 @@ pub spec fn is_all_covered(region: Fixed, covers: [Fixed]) -> Bool {
   }
 }
 
-// Leaves open the bits that aren't in mask.
-spec fn Fixed.keeping(self, mask: u64) -> Fixed { Fixed { mask: @mask & mask, bits: @bits & mask } }
-
 spec fn Fixed.only_uses(self, zeros: u64, ones: u64) -> Bool {
   @mask & ~@bits & ~zeros == 0 and @bits & ~ones == 0
 }
