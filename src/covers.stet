@@ -35,80 +35,97 @@ internal fn uncovered_word(region: Cover, covers: [Cover]) -> u64? {
     return fixed.uncovered_word(region.digits, covers.map(cover => cover.digits))
   }
 
-  if search(region.digits, region.lists, covers) is :uncovered(word) { word } else { none }
+  var learned = List<Cover>()
+  goal = Goal { required: region.lists, covers }
+  if goal.search(region.digits, covers, edit learned) is :uncovered(word) { word } else { none }
 }
 
-// A word that the covers leave, or else a reason why there's none: a cover that includes the whole
-// region, and has no such word either.
+// It's met by a word that the required fields allow, and that none of the covers matches.
+data Goal { required: [Listed], covers: [Cover] }
+
+// A word that meets the goal, or else a reason why the region has none: a cover that includes the
+// whole region, and has no such word either.
 type Finding = uncovered(u64) | covered(Cover)
 
-// Looks among the region's words that the required fields allow. This is fixed.search, but that it
-// learns from the first half of each split. begun has the bits that it has split on.
-fn search(
+// This is fixed.search, except that it keeps the reasons that rest on a list. They hold for all the
+// values that the list allows, so the other fields aren't searched again for each stretch of those.
+// nearby has every cover that meets the region, and focus is the bit or the field of the last
+// split.
+fn Goal.search(
+  self,
   region: Fixed,
-  required: [Listed],
-  covers: [Cover],
-  begun: u64 = 0,
+  nearby: [Cover],
+  edit learned: List<Cover>,
+  focus: u64 = 0,
   levels_left: BitCount = 64,
 ) -> Finding {
   proved require region.open_count() <= levels_left
+  proved require @is_decided_by(nearby, region) and every each in learned { @is_absent_from(each) }
   decreases levels_left
-  claim if result is :uncovered(word) {
-    region.matches(word) and are_allowed(word, required) and not is_covered(word, covers)
-  }
+  claim every each in learned { @is_absent_from(each) }
+  claim if result is :uncovered(word) { region.matches(word) and @is_met_by(word) }
+  claim if result is :covered(reason) { reason.includes(region) and @is_absent_from(reason) }
 
-  claim if result is :covered(reason) {
-    reason.includes(region) and leaves_nothing(reason, required, covers)
-  }
-
-  if required.first_where(each => each.verdict(region) is :ruled_out) is some(refusing) {
+  if @required.first_where(each => each.verdict(region) is :ruled_out) is some(refusing) {
     return :covered(Cover { digits: region.keeping(refusing.mask), lists: [] })
   }
 
-  var touching = covers.filter(cover => cover.may_meet(region))
+  touching = nearby.filter(cover => cover.may_meet(region))
   if touching.first_where(cover => cover.includes(region)) is some(whole) { return :covered(whole) }
-  split = next_split(region, required, touching, begun) else return :uncovered(region.bits)
+  if learned.last_where(reason => reason.includes(region)) is some(known) { return :covered(known) }
+
+  split = next_split(region, @required, touching, focus) else return :uncovered(region.bits)
   lowest = split.open & ~(split.open - 1)
   away = region.narrowed(lowest, ~split.toward)
   toward = region.narrowed(lowest, split.toward)
 
-  first = search(away, required, touching, begun | lowest, levels_left - 1)
+  first = @search(away, touching, edit learned, split.focus, levels_left - 1)
   :covered(reason_away) = first else return first
   if reason_away.includes(region) { return first }
 
-  // The other half often has more values that the same lists allow. Without this, they'd be
-  // searched again, and each field would multiply the work.
-  touching.insert(0, reason_away)
-  second = search(toward, required, touching, begun | lowest, levels_left - 1)
+  second = @search(toward, touching, edit learned, split.focus, levels_left - 1)
   :covered(reason_toward) = second else return second
   if reason_toward.includes(region) { return second }
 
-  :covered(joined(region, reason_away, reason_toward))
+  // Only a reason for a whole field is worth keeping. One for a part of it seldom applies again.
+  reason = joined(region, reason_away, reason_toward)
+  if split.focus != focus and not reason.lists.is_empty() { learned.push(reason) }
+  :covered(reason)
 }
 
-// The bits that it would help to fix, and which way to fix them last.
-data Split { open: u64, toward: u64 = 0 }
+// The bits that it would help to fix, and which way to fix them last. focus is the mask of the
+// field that they're for, or else the first of them.
+data Split { open: u64, focus: u64, toward: u64 = 0 }
 
 // Returns none if there's nothing left to decide. The choice only affects the speed.
-fn next_split(region: Fixed, required: [Listed], touching: [Cover], begun: u64) -> Split? {
+fn next_split(region: Fixed, required: [Listed], touching: [Cover], focus: u64) -> Split? {
   // What's learned is only of use for fields that are finished, so it takes one at a time.
-  if split_of(region, required, begun) is some(split) { return split }
-  for cover in touching {
-    if split_of(region, cover.lists, begun) is some(split) { return split }
+  if focus != 0 {
+    if split_of(region, required, focus) is some(split) { return split }
+    for cover in touching {
+      if split_of(region, cover.lists, focus) is some(split) { return split }
+    }
   }
 
   // Digits come before other lists, since they leave fewer rows whose lists have to be told apart.
-  nearest = touching.min_by(cover => cover.distance(region))
-    else return split_of(region, required, u64.max_value())
+  nearest = touching.min_by(cover => cover.distance(region)) else return split_of(region, required)
   open = nearest.digits.mask & ~region.mask
-  if open != 0 { return Split { open, toward: nearest.digits.bits } }
-  split_of(region, nearest.lists, u64.max_value())
+  if open != 0 {
+    return Split { open, focus: open & ~(open - 1), toward: nearest.digits.bits }
+  }
+
+  // A field that many rows have a list for is the likeliest to tell them apart.
+  ranked = nearest.lists.sorted_by(each => -touching.count(cover => cover.has_list_at(each.mask)))
+  split_of(region, ranked)
 }
 
-// Splits the first field that has a bit of mask, and whose list has no answer yet.
-fn split_of(region: Fixed, lists: [Listed], mask: u64) -> Split? {
+// Splits the first field whose list has no answer yet, of those that hold focus or lie within it.
+fn split_of(region: Fixed, lists: [Listed], focus: u64 = 0) -> Split? {
   for each in lists {
-    if each.mask & mask != 0 and each.verdict(region) is :depends_on(open) { return Split { open } }
+    is_nested = focus & ~each.mask == 0 or each.mask & ~focus == 0
+    if is_nested and each.verdict(region) is :depends_on(open) {
+      return Split { open, focus: each.mask }
+    }
   }
 
   none
@@ -120,6 +137,8 @@ fn Cover.distance(self, region: Fixed) -> (Bool, Int) {
   if open != 0 { return (false, open.count_ones()) }
   (true, @lists.count(each => each.verdict(region) is not :allowed))
 }
+
+fn Cover.has_list_at(self, mask: u64) -> Bool { @lists.any(each => each.mask == mask) }
 
 // Makes a reason for the region from those for its halves. A list that allows the whole region is
 // kept, and any other gives way to the region's bits of that field.
@@ -158,9 +177,19 @@ internal spec fn is_covered(word: u64, covers: [Cover]) -> Bool {
   any cover in covers { cover.matches(word) }
 }
 
-// The covers have each word that matches the reason and that the required fields allow.
-spec fn leaves_nothing(reason: Cover, required: [Listed], covers: [Cover]) -> Bool {
+spec fn Goal.is_met_by(self, word: u64) -> Bool {
+  are_allowed(word, @required) and not is_covered(word, @covers)
+}
+
+spec fn Goal.is_absent_from(self, reason: Cover) -> Bool {
   every word: u64 {
-    if reason.matches(word) and are_allowed(word, required) { is_covered(word, covers) }
+    if reason.matches(word) { not @is_met_by(word) }
+  }
+}
+
+// nearby has only the goal's covers, and all that matter in the region.
+spec fn Goal.is_decided_by(self, nearby: [Cover], region: Fixed) -> Bool {
+  (every cover in nearby { @is_absent_from(cover) }) and every word: u64 {
+    if region.matches(word) and is_covered(word, @covers) { is_covered(word, nearby) }
   }
 }
