@@ -72,9 +72,15 @@ fn Goal.search(
 
   touching = nearby.filter(cover => cover.may_meet(region))
   if touching.first_where(cover => cover.includes(region)) is some(whole) { return :covered(whole) }
-  if learned.last_where(reason => reason.includes(region)) is some(known) { return :covered(known) }
-
   split = next_split(region, @required, touching, focus) else return :uncovered(region.bits)
+
+  // Reasons are only kept and looked for between fields. One for part of a field seldom comes
+  // again.
+  is_new_field = split.focus != focus
+  if is_new_field and learned.last_where(reason => reason.includes(region)) is some(known) {
+    return :covered(known)
+  }
+
   lowest = split.open & ~(split.open - 1)
   away = region.narrowed(lowest, ~split.toward)
   toward = region.narrowed(lowest, split.toward)
@@ -87,9 +93,8 @@ fn Goal.search(
   :covered(reason_toward) = second else return second
   if reason_toward.includes(region) { return second }
 
-  // Only a reason for a whole field is worth keeping. One for a part of it seldom applies again.
   reason = joined(region, reason_away, reason_toward)
-  if split.focus != focus and not reason.lists.is_empty() { learned.push(reason) }
+  if is_new_field and not reason.lists.is_empty() { learned.push(reason) }
   :covered(reason)
 }
 

@@ -24,17 +24,15 @@ pub type Field {
   // The highest bit of value_mask if the field is signed, and otherwise 0.
   sign_bit: u64,
   runs: List<Run>,
-  excluded: Exclusions,
-  // The ends of what's allowed.
-  smallest: Value,
-  largest: Value,
+  // Most fields have none, so it's kept apart, and they stay small and quick to copy.
+  list: Frozen<ValueList>?,
 }
   claim are_apart(@runs) and @mask == word_bits(@runs) and @value_mask == value_bits(@runs)
   claim @sign_bit == 0 or @sign_bit == highest_bit(@value_mask)
-  claim @accepts(@smallest) and @accepts(@largest)
-  claim every value: Value {
-    if @accepts(value) { @smallest <= value <= @largest }
-  }
+  claim if @list is some(list) { list.has_right_ends(@value_mask, @sign_bit) }
+
+// What a field rules out, and the ends of what that leaves.
+data ValueList { excluded: Exclusions, smallest: Value, largest: Value }
 
 // Why a list of bit numbers can't be the order of a field's bits.
 internal type OrderError = too_few_bits | too_many_bits | repeated_bit(BitNumber)
@@ -107,16 +105,13 @@ internal fn Field.new(name: Char, mask: u64, order: [BitNumber], is_signed: Bool
     placed_bits_add_up(word, positions, order, is_signed)
   }
 
-  sign_bit = if is_signed { highest_bit(value_mask) } else { 0 }
   Field {
     name,
     mask,
     value_mask,
-    sign_bit,
+    sign_bit: if is_signed { highest_bit(value_mask) } else { 0 },
     runs,
-    excluded: Exclusions.new([]),
-    smallest: -Value(sign_bit),
-    largest: Value(value_mask & ~sign_bit),
+    list: none,
   }
 }
 
@@ -136,7 +131,7 @@ internal fn Field.ruling_out(self, ranges: [ValueRange]) -> Field? {
     if range.low <= largest <= range.high { largest = try @value_below(range.low) }
   }
 
-  Field { ..self, excluded, smallest, largest }
+  Field { ..self, list: Frozen.of(ValueList { excluded, smallest, largest }) }
 }
 
 // The next value up that the bits can hold. Adding sign_bit to the values turns them into the
@@ -202,17 +197,25 @@ fn add_bit(edit runs: List<Run>, position: BitNumber, number: BitNumber) {
 pub fn Field.is_signed(self) -> Bool { @sign_bit != 0 }
 
 // The smallest value that the field can hold, and doesn't rule out.
-pub fn Field.min(self) -> Value { @smallest }
+pub fn Field.min(self) -> Value { @list?.smallest else -Value(@sign_bit) }
 
 // The largest value that the field can hold, and doesn't rule out.
-pub fn Field.max(self) -> Value { @largest }
+pub fn Field.max(self) -> Value { @list?.largest else Value(@value_mask & ~@sign_bit) }
 
 // The field's list, in the order that it was written. It's empty if the field has none.
-pub fn Field.ruled_out(self) -> [ValueRange] { @excluded.written }
+pub fn Field.ruled_out(self) -> [ValueRange] {
+  if @list is some(list) { list.excluded.written } else { [] }
+}
 
 // Whether the field's bits can hold the value, even if it's ruled out.
 internal fn Field.can_hold(self, value: Value) -> Bool {
   encode(value, @value_mask, @sign_bit) is not none
+}
+
+fn Field.rules_out(self, value: Value) -> Bool {
+  claim result == is_listed(value, @ruled_out())
+
+  @list is some(list) and list.excluded.has(value)
 }
 
 // Reads the field from a word, whatever the word's other bits are, even if the value is ruled out.
@@ -222,7 +225,7 @@ pub fn Field.get(self, word: u64) -> Value { decode(gather(@runs, word), @sign_b
 internal fn Field.allows(self, word: u64) -> Bool {
   claim result == not is_listed(@get(word), @ruled_out())
 
-  not @excluded.has(@get(word))
+  not @rules_out(@get(word))
 }
 
 // What a field's list says of all the words in a region. If it's too soon to tell, this has the
@@ -232,18 +235,18 @@ internal type Verdict = allowed | ruled_out | depends_on(u64)
 // It goes by the smallest and the largest value that the field has in the region.
 internal fn Field.verdict(self, region: Fixed) -> Verdict {
   claim if result is :depends_on(open) { open != 0 and open & region.mask == 0 }
-  claim if result is :depends_on(_) { @mask != 0 }
   claim every word: u64 {
     if result is not :depends_on(_) and region.keeping(@mask).matches(word) {
       @allows(word) == (result is :allowed)
     }
   }
 
+  list = @list else return :allowed
   bits = gather(@runs, region.bits)
   open = @value_mask & ~gather(@runs, region.mask)
   low = decode(bits | (open & @sign_bit), @sign_bit)
   high = decode(bits | (open & ~@sign_bit), @sign_bit)
-  match @excluded.share_of(low, high) {
+  match list.excluded.share_of(low, high) {
     :nothing => :allowed
     :everything => :ruled_out
     :mixed => :depends_on(scatter(@runs, highest_bit(open)))
@@ -271,7 +274,7 @@ pub fn Field.set(self, word: u64, value: Value) -> u64 fails DoesNotFit | RuledO
 
   bits = encode(value, @value_mask, @sign_bit)
     else fail DoesNotFit { field: @name, value, min: @min(), max: @max() }
-  if @excluded.has(value) { fail RuledOut { field: @name, value } }
+  if @rules_out(value) { fail RuledOut { field: @name, value } }
   changed = (word & ~@mask) | scatter(@runs, bits)
   proof gather_undoes_scatter(@runs, changed, bits)
   changed
@@ -319,8 +322,21 @@ fn highest_bit(bits: u64) -> u64 {
 
 // The claims above are written in these terms.
 
-spec fn Field.accepts(self, value: Value) -> Bool {
-  encode(value, @value_mask, @sign_bit) is not none and not is_listed(value, @excluded.written)
+spec fn ValueList.has_right_ends(self, value_mask: u64, sign_bit: u64) -> Bool {
+  @leaves(@smallest, value_mask, sign_bit)
+    and @leaves(@largest, value_mask, sign_bit)
+    and every value: Value {
+      if @leaves(value, value_mask, sign_bit) { @smallest <= value <= @largest }
+    }
+}
+
+spec fn ValueList.leaves(self, value: Value, value_mask: u64, sign_bit: u64) -> Bool {
+  is_storable(value, value_mask, sign_bit) and not is_listed(value, @excluded.written)
+}
+
+// Adding sign_bit to the values that the bits can hold gives the subsets of value_mask.
+spec fn is_storable(value: Value, value_mask: u64, sign_bit: u64) -> Bool {
+  0 <= value + sign_bit < 1 << 64 and u64(value + sign_bit) & ~value_mask == 0
 }
 
 // The two differ in their lists at most.

@@ -19,7 +19,7 @@ pub type Pattern {
   // In the order that their letters first appear.
   pub readonly fields: List<Field>,
   // This saves a pattern with no lists from looking at its fields to match a word.
-  has_lists: Bool,
+  internal readonly has_lists: Bool,
 } where bits & ~mask == 0
   claim is_laid_out(@width, @mask, @fields)
   claim @has_lists == any each in @fields { not each.ruled_out().is_empty() }

@@ -2,6 +2,7 @@
 // its row, which is its position in the list that the table was made from.
 
 import ./covers { Cover, uncovered_word }
+import ./fixed { Fixed }
 import ./index { Index }
 import ./pattern { Pattern, Width }
 
@@ -12,7 +13,9 @@ pub type Table {
   pub readonly ranking: List<Size>,
   // Its positions are those of the ranking. It knows the rows' digits, but not their lists.
   index: Index,
+  has_lists: Bool,
 }
+  claim @has_lists == any each in @patterns { each.has_lists }
   claim every each in @patterns { each.width == @patterns[0].width }
   claim is_ranked(@patterns, @ranking)
   claim is_sorted_by_digits(@patterns, @ranking)
@@ -58,7 +61,8 @@ pub fn Table.new(take patterns: List<Pattern>) -> Table fails MixedWidths {
 
   ranking = rank(patterns)
   index = Index.new(ranking.map(row => patterns[row].fixed()))
-  Table { patterns, ranking, index }
+  has_lists = patterns.any(each => each.has_lists)
+  Table { patterns, ranking, index, has_lists }
 }
 
 fn rank(patterns: [Pattern]) -> List<Size> {
@@ -167,6 +171,7 @@ fn Table.next_match(self, word: u64, start: Size) -> Size? {
     not @patterns[@ranking[skipped]].matches(word)
   }
 
+  if not @has_lists { return @index.next_match(word, start) }
   var next = start
   while @index.next_match(word, next) is some(position) {
     if @patterns[@ranking[position]].allows(word) { return position }
@@ -185,9 +190,12 @@ pub fn Table.overlaps(self) -> List<Overlap> {
   claim is_in_table_order(result)
 
   rows = @patterns.map(each => each.cover())
+
+  // Most pairs differ in a digit, and this is quicker to run through.
+  digits = rows.map(row => row.digits)
   var found = List<Overlap>()
   for first in 0..rows.size {
-    special_cases = rows.filter(each => each.wins_over(rows[first]))
+    special_cases = special_cases_of(digits[first], digits, rows)
     for second in first + 1..rows.size {
       invariant every each in found { @is_unresolved(each.first, each.second, each.word) }
       invariant every done in 0..first { @has_reported(found, done, rows.size) }
@@ -203,10 +211,24 @@ pub fn Table.overlaps(self) -> List<Overlap> {
           == is_contested(rows[first], rows[second], special_cases, word)
       }
 
+      if not digits[first].meets(digits[second]) { continue }
       if contested_word(rows[first], rows[second], special_cases) is some(word) {
         found.push(Overlap { first, second, word })
       }
     }
+  }
+
+  found
+}
+
+// The rows that win over general.
+fn special_cases_of(general: Fixed, digits: [Fixed], rows: [Cover]) -> List<Cover> {
+  proved require digits == rows.map(row => row.digits)
+  claim result == rows.filter(row => row.digits.wins_over(general))
+
+  var found = List<Cover>()
+  for at, each in digits {
+    if each.wins_over(general) { found.push(rows[at]) }
   }
 
   found
