@@ -9,12 +9,24 @@ pub const letters = "abcdefghijklmnopqrstuvwyzABCDEFGHIJKLMNOPQRSTUVWXYZ"
 pub data Layout { is_signed: Bool, order: List<Int> }
 
 // The layouts are in the order that their letters first appear.
-pub data Model { symbols: List<Char>, layouts: Map<Char, Layout>, text: Text }
+pub data Model {
+  symbols: List<Char>,
+  layouts: Map<Char, Layout>,
+  text: Text,
+  lists: Map<Char, List<Ends>> = Map(),
+}
+
+// The low end of a range, and its high end.
+pub type Ends = (Value, Value)
 
 pub fn left_to_right(size: Int) -> List<Int> { List.filled_by(size, i => size - 1 - i) }
 
 pub fn random_model(edit rng: random.Rng, width: Int) -> Model {
   symbols = random_symbols(edit rng, width)
+  random_model_of(edit rng, symbols)
+}
+
+pub fn random_model_of(edit rng: random.Rng, symbols: [Char]) -> Model {
   var layouts = Map<Char, Layout>(), declarations = List<Text>()
   for name in symbols {
     if "01x".char_list().has(name) or layouts.has(name) { continue }
@@ -33,6 +45,36 @@ pub fn random_model(edit rng: random.Rng, width: Int) -> Model {
   if rng.below(4) == 0 { declarations.push(spaced(edit rng, [";"], blanks)) }
   bits = spaced(edit rng, symbols.map(symbol => "{symbol}"), blanks + "___\u{b}\u{a0}\u{3000}")
   Model { symbols, layouts, text: bits + declarations.join("") }
+}
+
+// Gives most of the fields a list, anywhere among the declarations. None of them rules out spared.
+pub fn Model.with_lists(self, edit rng: random.Rng, spared: u64) -> Model {
+  var parts: List<Text> = @text.split(';').map(part => "{part}"), lists = Map<Char, List<Ends>>()
+  last = if parts[parts.size - 1].trim().is_empty() { parts.size - 1 } else { parts.size }
+  for name, _ in @layouts {
+    var tokens: List<Text> = ["{name}"], ranges = List<Ends>()
+    for _ in 0..rng.below(6) {
+      from = @value_of(name, @random_word(edit rng))
+      to = if rng.below(2) == 0 { from } else { @value_of(name, @random_word(edit rng)) }
+      if min(from, to) <= @value_of(name, spared) <= max(from, to) { continue }
+      tokens.append([if ranges.is_empty() { "!=" } else { "," }, spelled(edit rng, from)])
+      if from != to or rng.below(8) == 0 { tokens.append([":", spelled(edit rng, to)]) }
+      ranges.push((min(from, to), max(from, to)))
+    }
+
+    if ranges.is_empty() { continue }
+    parts.insert(1 + rng.below(last), spaced(edit rng, tokens, blanks))
+    lists[name] = ranges
+  }
+
+  Model { ..self, text: parts.join(";"), lists }
+}
+
+fn spelled(edit rng: random.Rng, value: Value) -> Text {
+  (prefix, radix) = [("", 10), ("0b", 2), ("0x", 16)][rng.below(3)]
+  digits = u64(value.abs()).to_radix(radix, 1 + rng.below(3))
+  sign = if value < 0 { "-" } else { "" }
+  sign + prefix + if rng.below(2) == 0 { digits } else { digits.upper_ascii() }
 }
 
 const blanks = "    \t\r\n\u{c}"
@@ -101,26 +143,40 @@ fn Model.bits_under(self, symbol: Char, word: u64) -> List<Bool> {
   bits
 }
 
-pub fn Model.unpack(self, word: u64) -> FieldValues? {
-  if @bits_under('0', word).has(true) or @bits_under('1', word).has(false) { return none }
-  var values = FieldValues()
-  for name, layout in @layouts {
-    var value: Value = 0
-    for at, is_set in @bits_under(name, word) {
-      weight = Value(u64(2).pow(layout.order[at]))
-      is_sign = layout.is_signed and layout.order[at] == layout.order.max()
-      if is_set {
-        value += if is_sign { -weight } else { weight }
-      }
-    }
+pub fn Model.has_digits(self, word: u64) -> Bool {
+  not @bits_under('0', word).has(true) and not @bits_under('1', word).has(false)
+}
 
-    values[name] = value
+pub fn Model.value_of(self, name: Char, word: u64) -> Value {
+  layout = @layouts[name]
+  var value: Value = 0
+  for at, is_set in @bits_under(name, word) {
+    weight = Value(u64(2).pow(layout.order[at]))
+    is_sign = layout.is_signed and layout.order[at] == layout.order.max()
+    if is_set {
+      value += if is_sign { -weight } else { weight }
+    }
+  }
+
+  value
+}
+
+pub fn Model.rules_out(self, name: Char, value: Value) -> Bool {
+  @lists.get(name) is some(list) and list.any(((low, high)) => low <= value <= high)
+}
+
+pub fn Model.unpack(self, word: u64) -> FieldValues? {
+  if not @has_digits(word) { return none }
+  var values = FieldValues()
+  for name, _ in @layouts {
+    values[name] = @value_of(name, word)
+    if @rules_out(name, values[name]) { return none }
   }
 
   values
 }
 
-// A word that matches, and whose ignored bits are 0.
+// A word that has the digits, and whose ignored bits are 0.
 pub fn Model.random_word(self, edit rng: random.Rng) -> u64 {
   var word: u64 = 0
   for symbol in @symbols {

@@ -1,8 +1,8 @@
 // Compares parse with a reader that splits the text at its punctuation, on good texts and bad ones.
 
-import bitpattern { ParseError, parse }
+import bitpattern { ParseError, Value, parse }
 import random
-import ./model { Layout, Model, left_to_right, letters, random_model }
+import ./model { Ends, Layout, Model, left_to_right, letters, random_model }
 
 // Returns none if the text isn't a pattern.
 fn read_model(text: Str) -> Model? {
@@ -19,16 +19,72 @@ fn read_model(text: Str) -> Model? {
   }
 
   if parts.last()?.trim() == "" { _ = parts.pop() }
-  var declared = Set<Char>()
+  var declared = Set<Char>(), lists = Map<Char, List<Ends>>()
   for declaration in parts {
     [left, right] = declaration.split('=').list() else return none
-    [name] = left.trim().char_list() else return none
-    if not layouts.has(name) or declared.has(name) { return none }
+    [name] = left.trim_suffix("!").trim().char_list() else return none
+    if not layouts.has(name) { return none }
+    if left.ends_with("!") {
+      if lists.has(name) { return none }
+      lists[name] = try read_list(right)
+      continue
+    }
+
+    if declared.has(name) { return none }
     declared.add(name)
     layouts[name] = try read_layout(right.trim(), layouts[name].order.size)
   }
 
-  Model { symbols, layouts, text }
+  if not lists.all((name, list) => suits(list, layouts[name])) { return none }
+  Model { symbols, layouts, text, lists }
+}
+
+fn read_list(text: Str) -> List<Ends>? {
+  var list = List<Ends>()
+  for item in text.split(',') {
+    (from, to) = item.cut(':')
+    (first, last) = (try read_value(from.trim()), try read_value((to else from).trim()))
+    list.push((min(first, last), max(first, last)))
+  }
+
+  list
+}
+
+fn read_value(text: Str) -> Value? {
+  unsigned = text.trim_prefix("-")
+  radix = if unsigned.starts_with("0b") { 2 } else if unsigned.starts_with("0x") { 16 } else { 10 }
+  digits = if radix == 10 { unsigned } else { unsigned[2..] }
+  if digits.is_empty() { return none }
+  var value: Value = 0
+  for digit in digits.bytes {
+    value = try (try value.checked_mul(radix)).checked_add(try digit.to_digit(radix))
+  }
+
+  if text.starts_with("-") { -value } else { value }
+}
+
+// Whether the field holds each end, and some value is left: its first, or one that follows a range.
+fn suits(list: [Ends], layout: Layout) -> Bool {
+  ranks = list.filter_map(((low, high)) => (try rank_of(low, layout), try rank_of(high, layout)))
+  count = 2 * Value(u64(2).pow(layout.order.size - 1))
+  ranks.size == list.size and (ranks.map(((_, high)) => high + 1) + [Value(0)]).any(rank => {
+    rank < count and not ranks.any(((low, high)) => low <= rank <= high)
+  })
+}
+
+// How many smaller values the field holds, or none if it doesn't hold this one.
+fn rank_of(value: Value, layout: Layout) -> Value? {
+  weights = layout.order.sorted().reversed().map(number => Value(u64(2).pow(number)))
+  var left = try value.checked_add(if layout.is_signed { weights[0] } else { 0 }), rank: Value = 0
+  for weight in weights {
+    rank *= 2
+    if left >= weight {
+      left -= weight
+      rank += 1
+    }
+  }
+
+  if left == 0 { rank } else { none }
 }
 
 fn read_layout(text: Str, size: Int) -> Layout? {
@@ -69,10 +125,20 @@ fn check_reading(text: Str) {
   expect pattern.width == expected.symbols.size
   expect pattern.fields.map(field => field.name) == expected.layouts.keys()
   expect pattern.unpack(pattern.bits) == expected.unpack(pattern.bits)
-    and pattern.matches(pattern.bits)
+    and expected.has_digits(pattern.bits)
+  for field in pattern.fields {
+    expect field.ruled_out().map(range => (range.low, range.high))
+      == (expected.lists.get(field.name) else [])
+  }
+
   for position in 0..pattern.width {
     word = pattern.bits ^ (u64(1) << position)
     expect pattern.unpack(word) == expected.unpack(word)
+
+    // A list may rule all of these words out.
+    for name, _ in expected.lists {
+      expect pattern.field(name)?.get(word) == expected.value_of(name, word)
+    }
   }
 }
 
@@ -80,6 +146,20 @@ test "a pattern is read as it was meant, however it's spelled" (seed: u64) {
   var rng = random.new(seed)
   width = 1 + rng.below(64)
   drawn = random_model(edit rng, width)
+  expect read_model(drawn.text) == drawn
+  check_reading(drawn.text)
+}
+
+fn random_listed_model(edit rng: random.Rng, width: Int) -> Model {
+  plain = random_model(edit rng, width)
+  spared = plain.random_word(edit rng)
+  plain.with_lists(edit rng, spared)
+}
+
+test "a list is read as it was meant, however it's spelled and wherever it stands" (seed: u64) {
+  var rng = random.new(seed)
+  width = 1 + rng.below(64)
+  drawn = random_listed_model(edit rng, width)
   expect read_model(drawn.text) == drawn
   check_reading(drawn.text)
 }
@@ -94,6 +174,11 @@ const scraps = [
   "|",
   ":",
   "signed",
+  "!",
+  "!=",
+  ",",
+  "0b",
+  "0x",
   "0",
   "1",
   "6",
@@ -123,6 +208,13 @@ test "a damaged pattern is refused, unless it's another pattern" (seed: u64) {
   var rng = random.new(seed)
   width = [1, 2, 4, 8, 64][rng.below(5)]
   text = random_model(edit rng, width).text
+  for _ in 0..30 { check_reading(damaged(edit rng, text)) }
+}
+
+test "a damaged list is refused, unless it's another pattern" (seed: u64) {
+  var rng = random.new(seed)
+  width = [1, 2, 4, 8, 64][rng.below(5)]
+  text = random_listed_model(edit rng, width).text
   for _ in 0..30 { check_reading(damaged(edit rng, text)) }
 }
 
@@ -156,6 +248,11 @@ test "a list that doesn't suit its field is pointed to, among other declarations
   check_place("aa\u{3000}bb cc; c = signed;\n  ", "b = {list}; a = [0:1]")
 }
 
+test "a number that doesn't fit is pointed to, and a list that leaves nothing at its letter" {
+  check_place("aa bb; a != 1;\n b != 0x1,\n  -2 : ", "2, 9; b = signed")
+  check_place("aa bb; a != 1;\n ", "b != -2:-1, 1:0; b = signed")
+}
+
 // This has Latin-1, and each of Unicode's spaces.
 test "each character is a digit, a letter or grouping, or is refused" {
   for code in 0..=0x3000 {
@@ -167,16 +264,20 @@ test "each character is a digit, a letter or grouping, or is refused" {
   expect parse(letters).fields.map(field => field.name) == letters.char_list()
 }
 
-fn check_endings(text: Str, tokens_left: Int) {
+fn check_endings(text: Str, tokens: [Str], tokens_left: Int) {
   check_reading(text)
   if tokens_left == 0 { return }
-  for token in ["; b =", ";", "signed", "[", "]", "|", ":", "0", "1"] {
-    check_endings(text + token, tokens_left - 1)
-  }
+  for token in tokens { check_endings(text + token, tokens, tokens_left - 1) }
 }
 
 test "each short run of tokens is read as the model reads it" {
-  check_endings(each("aab", "aab; a =", "aab; a = [", "aab; a = [1:", "aab; b = signed"), 4)
+  start = each("aab", "aab; a =", "aab; a = [", "aab; a = [1:", "aab; b = signed")
+  check_endings(start, ["; b =", ";", "signed", "[", "]", "|", ":", "0", "1"], 4)
+}
+
+test "each short run of a list's tokens is read as the model reads it" {
+  start = each("aab; a !=", "aab; a != 3:", "aab; b != 0")
+  check_endings(start, ["; b !=", "; b = signed", ",", ":", "-", " ", "0", "1", "b", "x"], 4)
 }
 
 test "a declaration's tokens may be separated by ASCII white space alone" {
