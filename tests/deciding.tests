@@ -2,53 +2,59 @@
 
 import bitpattern { Overlap, Table, parse }
 import random
+import ./model { random_model_of }
 
 const width = 5
 
-fn matches(text: Str, word: u64) -> Bool {
-  digits = word.to_radix(2, text.size)
-  for at, symbol in text.bytes {
+// digits has an x for each of the text's letters, and its lists rule out those words.
+data Row { text: Text, digits: Text, ruled_out: List<u64> = [] }
+
+fn table_of(rows: [Row]) -> Table { Table.new(rows.map(row => parse(row.text))) }
+
+fn matches(row: Row, word: u64) -> Bool {
+  digits = word.to_radix(2, row.digits.size)
+  for at, symbol in row.digits.bytes {
     if symbol != 'x' and symbol != digits[at] { return false }
   }
 
-  digits.size == text.size
+  digits.size == row.digits.size and not row.ruled_out.has(word)
 }
 
-fn wins(special: Str, general: Str) -> Bool {
-  for at, symbol in general.bytes {
-    if symbol != 'x' and symbol != special[at] { return false }
+fn wins(special: Row, general: Row) -> Bool {
+  for at, symbol in general.digits.bytes {
+    if symbol != 'x' and symbol != special.digits[at] { return false }
   }
 
-  special.count("x") < general.count("x")
+  special.digits.count("x") < general.digits.count("x")
 }
 
 // The rows with no x, then those with one, and so on.
-fn ranking(texts: [Text]) -> List<Size> {
+fn ranking(texts: [Row]) -> List<Size> {
   var rows = List<Size>()
   for ignored in 0..=64 {
-    for row, text in texts {
-      if text.count("x") == ignored { rows.push(row) }
+    for row, given in texts {
+      if given.digits.count("x") == ignored { rows.push(row) }
     }
   }
 
   rows
 }
 
-fn matching_rows(texts: [Text], word: u64) -> List<Size> {
+fn matching_rows(texts: [Row], word: u64) -> List<Size> {
   ranking(texts).filter(row => matches(texts[row], word))
 }
 
-fn is_unresolved(texts: [Text], overlap: Overlap) -> Bool {
+fn is_unresolved(texts: [Row], overlap: Overlap) -> Bool {
   (a, b) = (texts[overlap.first], texts[overlap.second])
   matches(a, overlap.word)
     and matches(b, overlap.word)
     and not wins(a, b)
     and not wins(b, a)
-    and not texts.any(text => matches(text, overlap.word) and wins(text, a) and wins(text, b))
+    and not texts.any(row => matches(row, overlap.word) and wins(row, a) and wins(row, b))
 }
 
 // Most rows are made by changing an earlier one, so that they often nest and cross.
-fn random_texts(edit rng: random.Rng, count: Int, size: Int) -> List<Text> {
+fn random_texts(edit rng: random.Rng, count: Int, size: Int) -> List<Row> {
   var texts = List<Text>()
   for _ in 0..count {
     var symbols = List.filled(size, u8('x'))
@@ -58,10 +64,26 @@ fn random_texts(edit rng: random.Rng, count: Int, size: Int) -> List<Text> {
   }
 
   rng.shuffle(edit texts)
-  texts
+  texts.map(text => Row { text, digits: text })
 }
 
-fn check_lookup(texts: [Text], actual: Table, word: u64) {
+// Turns most of a row's ignored bits into fields, and gives most of those a list.
+fn with_lists(edit rng: random.Rng, row: Row) -> Row {
+  names = ["a", "ab", "aabx", "abc"][rng.below(4)].char_list()
+  var symbols = row.digits.char_list()
+  for edit symbol in symbols {
+    if symbol == 'x' { symbol = names[rng.below(names.size)] }
+  }
+
+  plain = random_model_of(edit rng, symbols)
+  spared = plain.random_word(edit rng)
+  drawn = plain.with_lists(edit rng, spared)
+  words = List.filled_by(1 << symbols.size, word => u64(word))
+  ruled_out = words.filter(word => drawn.has_digits(word) and drawn.unpack(word) is none)
+  Row { ..row, text: drawn.text, ruled_out }
+}
+
+fn check_lookup(texts: [Row], actual: Table, word: u64) {
   rows = matching_rows(texts, word)
   expect actual.matching(word) == rows
 
@@ -81,15 +103,12 @@ test "each word has the model's winner" (seed: u64) {
   var rng = random.new(seed)
   count = rng.below(12)
   texts = random_texts(edit rng, count, width)
-  actual = Table.new(texts.map(text => parse(text)))
+  actual = table_of(texts)
   for word in 0..=1 << width { check_lookup(texts, actual, u64(word)) }
 }
 
-test "the overlaps are the model's, and each has a word that shows it" (seed: u64) {
-  var rng = random.new(seed)
-  count = rng.below(16)
-  texts = random_texts(edit rng, count, width)
-  words = List.filled_by(1 << width, word => u64(word))
+fn check_overlaps(texts: [Row], size: Int) {
+  words = List.filled_by(1 << size, word => u64(word))
   var pairs = List<(Size, Size)>()
   for first in 0..texts.size {
     for second in first + 1..texts.size {
@@ -99,9 +118,33 @@ test "the overlaps are the model's, and each has a word that shows it" (seed: u6
     }
   }
 
-  overlaps = Table.new(texts.map(text => parse(text))).overlaps()
+  overlaps = table_of(texts).overlaps()
   expect overlaps.map(overlap => (overlap.first, overlap.second)) == pairs
   expect overlaps.all(overlap => is_unresolved(texts, overlap))
+}
+
+test "the overlaps are the model's, and each has a word that shows it" (seed: u64) {
+  var rng = random.new(seed)
+  count = rng.below(16)
+  check_overlaps(random_texts(edit rng, count, width), width)
+}
+
+test "a table with lists has the model's ranking, winners and overlaps" (seed: u64) {
+  var rng = random.new(seed)
+  count = rng.below(16)
+  texts = random_texts(edit rng, count, width).map(row => with_lists(edit rng, row))
+  actual = table_of(texts)
+  expect actual.ranking == ranking(texts)
+  for word in 0..=1 << width { check_lookup(texts, actual, u64(word)) }
+  check_overlaps(texts, width)
+}
+
+// Random tables seldom have an overlap that takes several lists to resolve.
+test "special cases with the same digits resolve an overlap where the model's do" (seed: u64) {
+  var rng = random.new(seed)
+  starts = ["1x", "x1"] + List.filled(1 + rng.below(8), "11")
+  texts = starts.map(start => with_lists(edit rng, Row { text: "", digits: "{start}xxxxx" }))
+  check_overlaps(texts, 7)
 }
 
 // The table's index works on 64 rows and 8 bits at a time.
@@ -110,7 +153,7 @@ test "long tables of wide patterns have the model's winners too" {
   size = each(9, 32, 64)
   var rng = random.new(u64(count * size))
   texts = random_texts(edit rng, count, size)
-  actual = Table.new(texts.map(text => parse(text)))
+  actual = table_of(texts)
   for pattern in actual.patterns { check_lookup(texts, actual, pattern.bits) }
 }
 
@@ -119,6 +162,6 @@ test "a table of any length has the model's ranking" (seed: u64) {
   var rng = random.new(seed)
   for count in [rng.below(20), 20 + rng.below(50), 300] {
     texts = random_texts(edit rng, count, [width, 64][rng.below(2)])
-    expect Table.new(texts.map(text => parse(text))).ranking == ranking(texts)
+    expect table_of(texts).ranking == ranking(texts)
   }
 }
