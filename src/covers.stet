@@ -4,6 +4,8 @@
 // them all. The search fixes a field's bits from the most significant down, just until its list has
 // an answer.
 
+part proofs/reasons
+
 import ./field { Field }
 import ./fixed { BitCount, Fixed }
 
@@ -37,7 +39,18 @@ internal fn uncovered_word(region: Cover, covers: [Cover]) -> u64? {
 
   var learned = List<Cover>()
   goal = Goal { required: region.lists, covers }
-  if goal.search(region.digits, covers, edit learned) is :uncovered(word) { word } else { none }
+  match goal.search(region.digits, covers, edit learned) {
+    :uncovered(word) => word
+    :covered(reason) => {
+      prove every word: u64 {
+        if region.matches(word) { reason.matches(word) }
+      } by {
+        included_word_matches(reason, region.digits, word)
+      }
+
+      none
+    }
+  }
 }
 
 // It's met by a word that the required fields allow, and that none of the covers matches.
@@ -71,8 +84,13 @@ fn Goal.search(
   }
 
   touching = nearby.filter(cover => cover.may_meet(region))
+  proof filtering_loses_nothing(self, nearby, touching, region)
   if touching.first_where(cover => cover.includes(region)) is some(whole) { return :covered(whole) }
-  split = next_split(region, @required, touching, focus) else return :uncovered(region.bits)
+  split = next_split(region, @required, touching, focus) else {
+    prove touching.is_empty()
+    proof settled_region_meets_goal(self, touching, region)
+    return :uncovered(region.bits)
+  }
 
   // Reasons are only kept and looked for between fields. One for part of a field seldom comes
   // again.
@@ -84,6 +102,8 @@ fn Goal.search(
   lowest = split.open & ~(split.open - 1)
   away = region.narrowed(lowest, ~split.toward)
   toward = region.narrowed(lowest, split.toward)
+  proof fixed.halves_make_up_region(region, split.open, split.toward, away, toward)
+  prove @is_decided_by(touching, away) and @is_decided_by(touching, toward)
 
   first = @search(away, touching, edit learned, split.focus, levels_left - 1)
   :covered(reason_away) = first else return first
@@ -94,16 +114,25 @@ fn Goal.search(
   if reason_toward.includes(region) { return second }
 
   reason = joined(region, reason_away, reason_toward)
+  proof reasons_join(self, region, split, reason_away, reason_toward, reason)
   if is_new_field and not reason.lists.is_empty() { learned.push(reason) }
   :covered(reason)
 }
 
 // The bits that it would help to fix, and which way to fix them last. focus is the mask of the
 // field that they're for, or else the first of them.
-data Split { open: u64, focus: u64, toward: u64 = 0 }
+data Split { open: u64, focus: u64, toward: u64 = 0 } where open != 0
 
 // Returns none if there's nothing left to decide. The choice only affects the speed.
 fn next_split(region: Fixed, required: [Listed], touching: [Cover], focus: u64) -> Split? {
+  claim if result is some(split) { split.open & region.mask == 0 }
+  claim if result is none and touching.is_empty() { are_settled(required, region) }
+  claim if result is none and not touching.is_empty() {
+    any cover in touching {
+      cover.digits.mask & ~region.mask == 0 and are_settled(cover.lists, region)
+    }
+  }
+
   // What's learned is only of use for fields that are finished, so it takes one at a time.
   if focus != 0 {
     if split_of(region, required, focus) is some(split) { return split }
@@ -121,11 +150,15 @@ fn next_split(region: Fixed, required: [Listed], touching: [Cover], focus: u64) 
 
   // A field that many rows have a list for is the likeliest to tell them apart.
   ranked = nearest.lists.sorted_by(each => -touching.count(cover => cover.has_list_at(each.mask)))
+  prove touching.has(nearest) and every each in nearest.lists { ranked.has(each) }
   split_of(region, ranked)
 }
 
 // Splits the first field whose list has no answer yet, of those that hold focus or lie within it.
 fn split_of(region: Fixed, lists: [Listed], focus: u64 = 0) -> Split? {
+  claim if result is some(split) { split.open & region.mask == 0 }
+  claim if result is none and focus == 0 { are_settled(lists, region) }
+
   for each in lists {
     is_nested = focus & ~each.mask == 0 or each.mask & ~focus == 0
     if is_nested and each.verdict(region) is :depends_on(open) {
@@ -148,11 +181,25 @@ fn Cover.has_list_at(self, mask: u64) -> Bool { @lists.any(each => each.mask == 
 // Makes a reason for the region from those for its halves. A list that allows the whole region is
 // kept, and any other gives way to the region's bits of that field.
 fn joined(region: Fixed, a: Cover, b: Cover) -> Cover {
+  claim result.includes(region)
+  claim every word: u64 {
+    if result.matches(word) {
+      a.sees_no_difference(word, region) and b.sees_no_difference(word, region)
+    }
+  }
+
+  both = a.lists + b.lists
   var mattered = a.digits.mask | b.digits.mask, lists = List<Listed>()
-  for each in a.lists + b.lists {
+  for at, each in both {
+    invariant a.digits.mask & ~mattered == 0 and b.digits.mask & ~mattered == 0
+    invariant every kept in lists { kept.verdict(region) is :allowed }
+    invariant every i in 0..at { lists.has(both[i]) or both[i].mask & ~mattered == 0 }
+
     if each.verdict(region) is :allowed { lists.push_unique(each) } else { mattered |= each.mask }
   }
 
+  proof reason_is_kept(a, region, mattered, lists)
+  proof reason_is_kept(b, region, mattered, lists)
   Cover { digits: region.keeping(mattered), lists }
 }
 
@@ -180,21 +227,4 @@ internal spec fn are_allowed(word: u64, lists: [Listed]) -> Bool {
 
 internal spec fn is_covered(word: u64, covers: [Cover]) -> Bool {
   any cover in covers { cover.matches(word) }
-}
-
-spec fn Goal.is_met_by(self, word: u64) -> Bool {
-  are_allowed(word, @required) and not is_covered(word, @covers)
-}
-
-spec fn Goal.is_absent_from(self, reason: Cover) -> Bool {
-  every word: u64 {
-    if reason.matches(word) { not @is_met_by(word) }
-  }
-}
-
-// nearby has only the goal's covers, and all that matter in the region.
-spec fn Goal.is_decided_by(self, nearby: [Cover], region: Fixed) -> Bool {
-  (every cover in nearby { @is_absent_from(cover) }) and every word: u64 {
-    if region.matches(word) and is_covered(word, @covers) { is_covered(word, nearby) }
-  }
 }

@@ -21,7 +21,13 @@ internal fn Exclusions.new(written: [ValueRange]) -> Exclusions {
 
   sorted = written.sorted_by(range => range.low)
   var merged = List<ValueRange>()
-  for range in sorted {
+  for at, range in sorted {
+    invariant are_ascending(merged) and have_ends_from(merged, sorted)
+    invariant every value: Value { is_listed(value, merged) == is_listed(value, sorted[..at]) }
+    invariant every each in merged {
+      every later in sorted[at..] { each.low <= later.low }
+    }
+
     if merged.last() is some(last) and range.low <= last.high {
       merged[merged.size - 1] = ValueRange { low: last.low, high: max(last.high, range.high) }
     } else {
@@ -29,6 +35,8 @@ internal fn Exclusions.new(written: [ValueRange]) -> Exclusions {
     }
   }
 
+  prove every each in sorted { written.has(each) }
+  prove every each in written { sorted.has(each) }
   Exclusions { written, merged }
 }
 

@@ -1,8 +1,8 @@
 // A field is a number whose bits are kept in some of a word's bits, in any order.
 
-part proofs/runs, proofs/weights
+part proofs/limits, proofs/runs, proofs/weights
 
-import ./exclusions { Exclusions, ValueRange, is_listed }
+import ./exclusions { Exclusions, ValueRange, are_ascending, is_listed }
 import ./fixed { Fixed }
 
 // A field may hold any u64 or any Int, and this is the one type that has room for both.
@@ -122,43 +122,94 @@ internal fn Field.ruling_out(self, ranges: [ValueRange]) -> Field? {
   claim if result is some(limited) { limited.ruled_out() == ranges and limited.reads_like(self) }
 
   excluded = Exclusions.new(ranges)
-  var smallest = -Value(@sign_bit), largest = Value(@value_mask & ~@sign_bit)
-  for range in excluded.merged {
-    if range.low <= smallest <= range.high { smallest = try @value_above(range.high) }
+  prove every word: u64 { @stores(@get(word)) } by { word_has_a_storable_value(self, word) }
+  smallest = try @smallest_outside(excluded.merged)
+  largest = try @largest_outside(excluded.merged)
+  proof storable_values_are_those_of_words(self, smallest)
+  Field { ..copy self, list: Frozen.of(ValueList { excluded, smallest, largest }) }
+}
+
+// The smallest value that the bits can hold, and that's in none of the ranges.
+fn Field.smallest_outside(self, ranges: [ValueRange]) -> Value? {
+  proved require are_ascending(ranges) and every range in ranges { @stores(range.high) }
+  claim if result is some(value) { @stores(value) and not is_listed(value, ranges) }
+  claim every other: Value {
+    if @stores(other) and not is_listed(other, ranges) { result is some(value) and value <= other }
   }
 
-  for range in reverse excluded.merged {
-    if range.low <= largest <= range.high { largest = try @value_below(range.low) }
+  proof storable_values_have_ends(self)
+  var value = -Value(@sign_bit)
+  for at, range in ranges {
+    invariant @stores(value)
+    invariant every i in 0..at { value < ranges[i].low or value > ranges[i].high }
+    invariant every other: Value {
+      if @stores(other) and other < value { is_listed(other, ranges) }
+    }
+
+    if range.low <= value <= range.high {
+      value = try value_above(range.high, @value_mask, @sign_bit)
+    }
   }
 
-  Field { ..self, list: Frozen.of(ValueList { excluded, smallest, largest }) }
+  value
+}
+
+// The largest value that the bits can hold, and that's in none of the ranges.
+fn Field.largest_outside(self, ranges: [ValueRange]) -> Value? {
+  proved require are_ascending(ranges) and every range in ranges { @stores(range.low) }
+  claim if result is some(value) { @stores(value) and not is_listed(value, ranges) }
+  claim every other: Value {
+    if @stores(other) and not is_listed(other, ranges) { result is some(value) and value >= other }
+  }
+
+  proof storable_values_have_ends(self)
+  var value = Value(@value_mask & ~@sign_bit)
+  for at, range in reverse ranges {
+    invariant @stores(value)
+    invariant every i in at..ranges.size { value < ranges[i].low or value > ranges[i].high }
+    invariant every other: Value {
+      if @stores(other) and other > value { is_listed(other, ranges) }
+    }
+
+    if range.low <= value <= range.high {
+      value = try value_below(range.low, @value_mask, @sign_bit)
+    }
+  }
+
+  value
 }
 
 // The next value up that the bits can hold. Adding sign_bit to the values turns them into the
 // subsets of value_mask, in order, and a carry passes through the bits that aren't stored.
-fn Field.value_above(self, value: Value) -> Value? {
-  proved require @can_hold(value)
-  claim if result is some(next) { next > value and @can_hold(next) }
+fn value_above(value: Value, value_mask: u64, sign_bit: u64) -> Value? {
+  proved require is_storable(value, value_mask, sign_bit)
+  claim if result is some(next) { next > value and is_storable(next, value_mask, sign_bit) }
   claim every other: Value {
-    if other > value and @can_hold(other) { result is some(next) and next <= other }
+    if other > value and is_storable(other, value_mask, sign_bit) {
+      result is some(next) and next <= other
+    }
   }
 
-  subset = u64(value + @sign_bit)
-  if subset == @value_mask { return none }
-  Value(((subset | ~@value_mask) + 1) & @value_mask) - @sign_bit
+  subset = u64(value + sign_bit)
+  proof subsets_follow(subset, value_mask)
+  if subset == value_mask { return none }
+  Value(((subset | ~value_mask) + 1) & value_mask) - sign_bit
 }
 
 // The next value down that the bits can hold.
-fn Field.value_below(self, value: Value) -> Value? {
-  proved require @can_hold(value)
-  claim if result is some(next) { next < value and @can_hold(next) }
+fn value_below(value: Value, value_mask: u64, sign_bit: u64) -> Value? {
+  proved require is_storable(value, value_mask, sign_bit)
+  claim if result is some(next) { next < value and is_storable(next, value_mask, sign_bit) }
   claim every other: Value {
-    if other < value and @can_hold(other) { result is some(next) and next >= other }
+    if other < value and is_storable(other, value_mask, sign_bit) {
+      result is some(next) and next >= other
+    }
   }
 
-  subset = u64(value + @sign_bit)
+  subset = u64(value + sign_bit)
   if subset == 0 { return none }
-  Value((subset - 1) & @value_mask) - @sign_bit
+  proof subsets_precede(subset, value_mask)
+  Value((subset - 1) & value_mask) - sign_bit
 }
 
 // Maps the word's bit at position to the value's bit of that number.
@@ -209,6 +260,10 @@ pub fn Field.ruled_out(self) -> [ValueRange] {
 
 // Whether the field's bits can hold the value, even if it's ruled out.
 internal fn Field.can_hold(self, value: Value) -> Bool {
+  claim result == @stores(value)
+  claim result == any word: u64 { @get(word) == value }
+
+  proof storable_values_are_those_of_words(self, value)
   encode(value, @value_mask, @sign_bit) is not none
 }
 
@@ -246,6 +301,19 @@ internal fn Field.verdict(self, region: Fixed) -> Verdict {
   open = @value_mask & ~gather(@runs, region.mask)
   low = decode(bits | (open & @sign_bit), @sign_bit)
   high = decode(bits | (open & ~@sign_bit), @sign_bit)
+  prove every word: u64 {
+    if region.keeping(@mask).matches(word) { low <= @get(word) <= high }
+  } by {
+    region_fixes_value_bits(self, region, word)
+    open_bits_bound_the_value(
+      gathered(@runs, word),
+      gathered(@runs, region.mask),
+      @value_mask,
+      @sign_bit,
+    )
+  }
+
+  proof open_value_bit_is_open_in_the_word(self, region.mask)
   match list.excluded.share_of(low, high) {
     :nothing => :allowed
     :everything => :ruled_out
@@ -272,6 +340,8 @@ pub fn Field.set(self, word: u64, value: Value) -> u64 fails DoesNotFit | RuledO
       and any other: u64 { @get(other) == value }
   }
 
+  proof storable_values_are_those_of_words(self, value)
+  proof storable_values_have_ends(self)
   bits = encode(value, @value_mask, @sign_bit)
     else fail DoesNotFit { field: @name, value, min: @min(), max: @max() }
   if @rules_out(value) { fail RuledOut { field: @name, value } }
@@ -321,23 +391,6 @@ fn highest_bit(bits: u64) -> u64 {
 }
 
 // The claims above are written in these terms.
-
-spec fn ValueList.has_right_ends(self, value_mask: u64, sign_bit: u64) -> Bool {
-  @leaves(@smallest, value_mask, sign_bit)
-    and @leaves(@largest, value_mask, sign_bit)
-    and every value: Value {
-      if @leaves(value, value_mask, sign_bit) { @smallest <= value <= @largest }
-    }
-}
-
-spec fn ValueList.leaves(self, value: Value, value_mask: u64, sign_bit: u64) -> Bool {
-  is_storable(value, value_mask, sign_bit) and not is_listed(value, @excluded.written)
-}
-
-// Adding sign_bit to the values that the bits can hold gives the subsets of value_mask.
-spec fn is_storable(value: Value, value_mask: u64, sign_bit: u64) -> Bool {
-  0 <= value + sign_bit < 1 << 64 and u64(value + sign_bit) & ~value_mask == 0
-}
 
 // The two differ in their lists at most.
 internal spec fn Field.reads_like(self, other: Field) -> Bool {

@@ -159,6 +159,9 @@ pub spec fn Declared.subject(self) -> (Char, Bool) { (@name, not @ranges.is_empt
 
 pub spec fn declarations(text: [u8]) -> [Declared]? {
   decreases text.size
+  claim if result is some(all) {
+    every declared in all { declared.ranges.is_empty() or declared.order is none }
+  }
 
   if text.trim_start().is_empty() { return [] }
   start = (try after(";", text)).trim_start()
@@ -170,6 +173,7 @@ pub spec fn declarations(text: [u8]) -> [Declared]? {
 // Whether the letter names a field isn't this rule's concern.
 pub spec fn declaration(text: [u8]) -> (Declared, [u8])? {
   claim if result is some((_, rest)) { rest.size < text.size }
+  claim if result is some((declared, _)) { declared.ranges.is_empty() or declared.order is none }
 
   name = Char(try text.first())
   if after("!=", text[1..]) is some(listed) {

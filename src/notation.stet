@@ -3,7 +3,7 @@
 part proofs/reading
 
 import scan { ParseError, Scanner }
-import ./exclusions { ValueRange }
+import ./exclusions { ValueRange, is_listed }
 import ./field { BitNumber, DoesNotFit, Field, Value, has_no_repeats, positions_of }
 import ./fixed { Fixed }
 import ./grammar
@@ -56,6 +56,12 @@ pub fn parse(text: Str) -> Pattern fails ParseError {
       if symbols[..at].has(each.name) { grammar.fits(each, written) }
     }
 
+    invariant every each in all {
+      if symbols[..at].has(each.name) {
+        grammar.suits(each.ranges, grammar.declared_for(each.name, all), written)
+      }
+    }
+
     invariant every i, a in fields {
       every j, b in fields { i == j or a.name != b.name }
     }
@@ -74,11 +80,32 @@ pub fn parse(text: Str) -> Pattern fails ParseError {
     prove order == grammar.order_of(meant, written)
     prove grammar.fits(meant, written)
       == (order.size == positions_of(mask).size and has_no_repeats(order))
-    var field = Field.new(name, mask, order, declared.is_signed) catch problem {
+    plain = Field.new(name, mask, order, declared.is_signed) catch problem {
       fail input.error_at(declared.offset, "the declaration of {name} {problem}")
     }
 
-    if declarations.get((name, true)) is some(list) { field = with_list(field, list, input) }
+    list = declarations.get((name, true))
+    spec ranges = grammar.list_for(name, all)
+    prove if list is some(given) {
+      ranges_of(given.items) == ranges and ranges.size > 0
+    } else {
+      ranges == []
+    }
+
+    prove every each in all {
+      if each.subject() == (name, true) { each.ranges == ranges and each.order is none }
+    }
+
+    prove every word: u64 { plain.get(word) == grammar.value_in(word, meant, written) }
+    prove if ranges.size > 0 {
+      suits(ranges, plain) == grammar.suits(ranges, meant, written)
+    } by {
+      suiting_agrees(ranges, plain, meant, written)
+    }
+
+    field = if list is some(given) { with_list(plain, given, input) } else { plain }
+    prove field.name == name and field.mask == mask
+    prove grammar.is_as_declared(field, written, all)
     fields.push(field)
   }
 
@@ -96,7 +123,16 @@ pub fn parse(text: Str) -> Pattern fails ParseError {
 
 // A list may come before the field's sign and order, so it's only checked once they're known.
 fn with_list(field: Field, list: Declaration, input: Scanner) -> Field fails ParseError {
-  for item in list.items {
+  spec ranges = ranges_of(list.items)
+  claim succeeds == suits(ranges, field)
+  claim if succeeds { result.ruled_out() == ranges and result.reads_like(field) }
+
+  for at, item in list.items {
+    invariant every i in 0..at {
+      field.can_hold(ranges[i].low) and field.can_hold(ranges[i].high)
+    }
+
+    prove ranges[at] == item.range()
     check_fit(field, item.first, input)
     check_fit(field, item.last, input)
   }
@@ -106,6 +142,8 @@ fn with_list(field: Field, list: Declaration, input: Scanner) -> Field fails Par
 }
 
 fn check_fit(field: Field, number: Number, input: Scanner) fails ParseError {
+  claim succeeds == field.can_hold(number.value)
+
   if field.can_hold(number.value) { return }
   misfit = DoesNotFit { field: field.name, value: number.value, min: field.min(), max: field.max() }
   fail input.error_at(number.offset, "{misfit}")
@@ -330,7 +368,12 @@ fn read_number(edit input: Scanner) -> Number fails ParseError {
 
   _ = input.skip_to_token()
   offset = input.offset()
+  spec start = input.rest.bytes
+  prove start == (old input.rest).trim_start()
   is_negative = input.eat("-")
+  spec unsigned = input.rest.bytes
+  prove unsigned == (start.strip_prefix("-") else start)
+  prove is_negative == (start.strip_prefix("-") is not none)
   (radix, numerals) = if input.eat("0b") {
     (2, binary_digits)
   } else if input.eat("0x") {
@@ -339,7 +382,12 @@ fn read_number(edit input: Scanner) -> Number fails ParseError {
     (10, digits)
   }
 
+  spec text = input.rest.bytes
+  prove grammar.magnitude(unsigned) == grammar.numeral(text, radix, numerals)
+  spec end = text.skip(0, numerals)
   written = input.eat_while(numerals)
+  prove written == text[..end] and input.rest == text[end..]
+  prove are_digits(written, radix)
   if written.is_empty() {
     fail input.error_at(offset, "expected a number such as 9, -0b11 or 0x1F")
   }
@@ -351,9 +399,15 @@ fn read_number(edit input: Scanner) -> Number fails ParseError {
 // std only reads a binary or hexadecimal number that fits in an Int.
 fn to_u64(written: [u8], radix: Int) -> u64? {
   proved require radix == 2 or radix == 10 or radix == 16
+  proved require are_digits(written, radix)
+  claim (result is not none) == (value_of_digits(written, radix) < 1 << 64)
+  claim if result is some(number) { number == value_of_digits(written, radix) }
 
   var number: u64 = 0
-  for digit in written {
+  for at, digit in written {
+    invariant number == value_of_digits(written[..at], radix)
+
+    proof valued_on(written, radix, at + 1)
     number = try u64.of(Value(number) * radix + try digit.to_digit(radix))
   }
 

@@ -174,6 +174,11 @@ fn Table.next_match(self, word: u64, start: Size) -> Size? {
   if not @has_lists { return @index.next_match(word, start) }
   var next = start
   while @index.next_match(word, next) is some(position) {
+    invariant start <= next
+    invariant every skipped in start..min(next, @ranking.size) {
+      not @patterns[@ranking[skipped]].matches(word)
+    }
+
     if @patterns[@ranking[position]].allows(word) { return position }
     next = position + 1
   }
@@ -193,6 +198,12 @@ pub fn Table.overlaps(self) -> List<Overlap> {
 
   // Most pairs differ in a digit, and this is quicker to run through.
   digits = rows.map(row => row.digits)
+  prove every row, each in @patterns {
+    digits[row] == each.fixed()
+      and rows[row].digits == each.fixed()
+      and every word: u64 { rows[row].matches(word) == each.matches(word) }
+  }
+
   var found = List<Overlap>()
   for first in 0..rows.size {
     special_cases = special_cases_of(digits[first], digits, rows)
@@ -201,6 +212,7 @@ pub fn Table.overlaps(self) -> List<Overlap> {
       invariant every done in 0..first { @has_reported(found, done, rows.size) }
       invariant @has_reported(found, first, second)
       invariant every each in found { (each.first, each.second) < (first, second) }
+      invariant is_in_table_order(found)
 
       prove every word: u64 {
         @is_unresolved(first, second, word) == is_contested(rows[first], rows[second], rows, word)
@@ -211,7 +223,12 @@ pub fn Table.overlaps(self) -> List<Overlap> {
           == is_contested(rows[first], rows[second], special_cases, word)
       }
 
-      if not digits[first].meets(digits[second]) { continue }
+      if not digits[first].meets(digits[second]) {
+        proof rows_that_differ_share_nothing(rows[first], rows[second])
+        prove every word: u64 { not @is_unresolved(first, second, word) }
+        continue
+      }
+
       if contested_word(rows[first], rows[second], special_cases) is some(word) {
         found.push(Overlap { first, second, word })
       }
@@ -343,6 +360,13 @@ pub spec fn is_in_table_order(found: [Overlap]) -> Bool {
     every earlier in found[..j] {
       (earlier.first, earlier.second) < (later.first, later.second)
     }
+  }
+}
+
+proof fn rows_that_differ_share_nothing(a: Cover, b: Cover) {
+  require not a.digits.meets(b.digits)
+  claim every word: u64 { not (a.matches(word) and b.matches(word)) } by {
+    prove not (a.digits.matches(word) and b.digits.matches(word))
   }
 }
 

@@ -49,7 +49,13 @@ proof fn narrowing_stays_inside(region: Fixed, mask: u64, bits: u64) {
   }
 }
 
-proof fn halves_make_up_region(region: Fixed, open: u64, bits: u64, away: Fixed, toward: Fixed) {
+pub proof fn halves_make_up_region(
+  region: Fixed,
+  open: u64,
+  bits: u64,
+  away: Fixed,
+  toward: Fixed,
+) {
   require open != 0, open & region.mask == 0
   require away == region.narrowed(open & ~(open - 1), ~bits)
   require toward == region.narrowed(open & ~(open - 1), bits)

@@ -81,3 +81,24 @@ proof fn empty_mask_is_zero(mask: u64) {
 }
 
 spec fn ranges_of(items: [Item]) -> [ValueRange] { items.map(item => item.range()) }
+
+// The field can hold each end of the ranges, and some value that's in none of them.
+spec fn suits(ranges: [ValueRange], field: Field) -> Bool {
+  (every range in ranges { field.can_hold(range.low) and field.can_hold(range.high) })
+    and any word: u64 { not is_listed(field.get(word), ranges) }
+}
+
+proof fn suiting_agrees(
+  ranges: [ValueRange],
+  field: Field,
+  layout: grammar.Declared,
+  symbols: [Char],
+) {
+  require not ranges.is_empty()
+  require every word: u64 { field.get(word) == grammar.value_in(word, layout, symbols) }
+  claim suits(ranges, field) == grammar.suits(ranges, layout, symbols)
+}
+
+spec fn are_digits(written: [u8], radix: Int) -> Bool {
+  every digit in written { digit_of(digit) < radix }
+}
