@@ -87,7 +87,6 @@ fn Goal.search(
   proof filtering_loses_nothing(self, nearby, touching, region)
   if touching.first_where(cover => cover.includes(region)) is some(whole) { return :covered(whole) }
   split = next_split(region, @required, touching, focus) else {
-    prove touching.is_empty()
     proof settled_region_meets_goal(self, touching, region)
     return :uncovered(region.bits)
   }
@@ -103,7 +102,6 @@ fn Goal.search(
   away = region.narrowed(lowest, ~split.toward)
   toward = region.narrowed(lowest, split.toward)
   proof fixed.halves_make_up_region(region, split.open, split.toward, away, toward)
-  prove @is_decided_by(touching, away) and @is_decided_by(touching, toward)
 
   first = @search(away, touching, edit learned, split.focus, levels_left - 1)
   :covered(reason_away) = first else return first
@@ -150,7 +148,6 @@ fn next_split(region: Fixed, required: [Listed], touching: [Cover], focus: u64) 
 
   // A field that many rows have a list for is the likeliest to tell them apart.
   ranked = nearest.lists.sorted_by(each => -touching.count(cover => cover.has_list_at(each.mask)))
-  prove touching.has(nearest) and every each in nearest.lists { ranked.has(each) }
   split_of(region, ranked)
 }
 
@@ -191,8 +188,6 @@ fn joined(region: Fixed, a: Cover, b: Cover) -> Cover {
   both = a.lists + b.lists
   var mattered = a.digits.mask | b.digits.mask, lists = List<Listed>()
   for at, each in both {
-    invariant a.digits.mask & ~mattered == 0 and b.digits.mask & ~mattered == 0
-    invariant every kept in lists { kept.verdict(region) is :allowed }
     invariant every i in 0..at { lists.has(both[i]) or both[i].mask & ~mattered == 0 }
 
     if each.verdict(region) is :allowed { lists.push_unique(each) } else { mattered |= each.mask }

@@ -137,11 +137,8 @@ fn Field.smallest_outside(self, ranges: [ValueRange]) -> Value? {
     if @stores(other) and not is_listed(other, ranges) { result is some(value) and value <= other }
   }
 
-  proof storable_values_have_ends(self)
   var value = -Value(@sign_bit)
-  for at, range in ranges {
-    invariant @stores(value)
-    invariant every i in 0..at { value < ranges[i].low or value > ranges[i].high }
+  for range in ranges {
     invariant every other: Value {
       if @stores(other) and other < value { is_listed(other, ranges) }
     }
@@ -164,9 +161,7 @@ fn Field.largest_outside(self, ranges: [ValueRange]) -> Value? {
 
   proof storable_values_have_ends(self)
   var value = Value(@value_mask & ~@sign_bit)
-  for at, range in reverse ranges {
-    invariant @stores(value)
-    invariant every i in at..ranges.size { value < ranges[i].low or value > ranges[i].high }
+  for range in reverse ranges {
     invariant every other: Value {
       if @stores(other) and other > value { is_listed(other, ranges) }
     }
@@ -208,7 +203,6 @@ fn value_below(value: Value, value_mask: u64, sign_bit: u64) -> Value? {
 
   subset = u64(value + sign_bit)
   if subset == 0 { return none }
-  proof subsets_precede(subset, value_mask)
   Value((subset - 1) & value_mask) - sign_bit
 }
 

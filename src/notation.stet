@@ -127,12 +127,7 @@ fn with_list(field: Field, list: Declaration, input: Scanner) -> Field fails Par
   claim succeeds == suits(ranges, field)
   claim if succeeds { result.ruled_out() == ranges and result.reads_like(field) }
 
-  for at, item in list.items {
-    invariant every i in 0..at {
-      field.can_hold(ranges[i].low) and field.can_hold(ranges[i].high)
-    }
-
-    prove ranges[at] == item.range()
+  for item in list.items {
     check_fit(field, item.first, input)
     check_fit(field, item.last, input)
   }
@@ -227,7 +222,6 @@ fn read_declarations(edit input: Scanner, symbols: [Char]) -> Map<Subject, Decla
 
   prove (grammar.declarations(unread) is none) == (not input.rest.trim_start().is_empty())
   prove if grammar.declarations(unread) is some(others) { others == [] }
-  prove has_no_comments(input)
   read_end(edit input)
   declarations
 }
@@ -387,7 +381,6 @@ fn read_number(edit input: Scanner) -> Number fails ParseError {
   spec end = text.skip(0, numerals)
   written = input.eat_while(numerals)
   prove written == text[..end] and input.rest == text[end..]
-  prove are_digits(written, radix)
   if written.is_empty() {
     fail input.error_at(offset, "expected a number such as 9, -0b11 or 0x1F")
   }

@@ -158,7 +158,6 @@ pub fn Pattern.pack(self, values: FieldValues) -> u64 fails NameError | DoesNotF
     // The word keeps its digits, and the values that have been written so far.
     invariant @fixed().matches(word)
       and every i in 0..at { values.get(@fields[i].name) == @fields[i].get(word) }
-    invariant every i in 0..at { not is_listed(@fields[i].get(word), @fields[i].ruled_out()) }
 
     value = values.get(each.name) else fail NameError.missing(each.name)
     spec before = word

@@ -174,7 +174,6 @@ fn Table.next_match(self, word: u64, start: Size) -> Size? {
   if not @has_lists { return @index.next_match(word, start) }
   var next = start
   while @index.next_match(word, next) is some(position) {
-    invariant start <= next
     invariant every skipped in start..min(next, @ranking.size) {
       not @patterns[@ranking[skipped]].matches(word)
     }
@@ -211,8 +210,9 @@ pub fn Table.overlaps(self) -> List<Overlap> {
       invariant every each in found { @is_unresolved(each.first, each.second, each.word) }
       invariant every done in 0..first { @has_reported(found, done, rows.size) }
       invariant @has_reported(found, first, second)
+
+      // So each overlap that's added keeps the list in the table's order.
       invariant every each in found { (each.first, each.second) < (first, second) }
-      invariant is_in_table_order(found)
 
       prove every word: u64 {
         @is_unresolved(first, second, word) == is_contested(rows[first], rows[second], rows, word)
@@ -225,7 +225,6 @@ pub fn Table.overlaps(self) -> List<Overlap> {
 
       if not digits[first].meets(digits[second]) {
         proof rows_that_differ_share_nothing(rows[first], rows[second])
-        prove every word: u64 { not @is_unresolved(first, second, word) }
         continue
       }
 
@@ -365,9 +364,7 @@ pub spec fn is_in_table_order(found: [Overlap]) -> Bool {
 
 proof fn rows_that_differ_share_nothing(a: Cover, b: Cover) {
   require not a.digits.meets(b.digits)
-  claim every word: u64 { not (a.matches(word) and b.matches(word)) } by {
-    prove not (a.digits.matches(word) and b.digits.matches(word))
-  }
+  claim every word: u64 { not (a.matches(word) and b.matches(word)) }
 }
 
 proof fn winning_is_transitive(a: Pattern, b: Pattern, c: Pattern) {

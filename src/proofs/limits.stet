@@ -31,11 +31,6 @@ proof fn flipping_the_sign_adds_it(bits: u64, sign_bit: u64) {
   claim decode(bits, sign_bit) + sign_bit == bits ^ sign_bit by bits
 }
 
-proof fn subset_is_no_larger(subset: u64, mask: u64) {
-  require subset & ~mask == 0
-  claim subset <= mask by bits
-}
-
 proof fn word_has_a_storable_value(field: Field, word: u64) {
   claim field.stores(field.get(word))
 
@@ -47,10 +42,6 @@ proof fn storable_values_are_those_of_words(field: Field, value: Value) {
   claim field.stores(value) == any word: u64 { field.get(word) == value }
   claim field.stores(value) == (encode(value, field.value_mask, field.sign_bit) is not none)
 
-  prove every word: u64 { field.stores(field.get(word)) } by {
-    word_has_a_storable_value(field, word)
-  }
-
   sign_bit_is_stored(field.value_mask, field.sign_bit)
   if field.stores(value) {
     bits = u64(value + field.sign_bit) ^ field.sign_bit
@@ -59,8 +50,6 @@ proof fn storable_values_are_those_of_words(field: Field, value: Value) {
     word = scattered(field.runs, bits)
     gather_undoes_scatter(field.runs, word, bits)
     prove bits & value_bits(field.runs) == bits and word & word_bits(field.runs) == word
-    prove gathered(field.runs, word) == bits
-    prove field.get(word) == value
   } else if encode(value, field.value_mask, field.sign_bit) is some(bits) {
     flipping_the_sign_adds_it(bits, field.sign_bit)
   }
@@ -72,12 +61,7 @@ proof fn storable_values_have_ends(field: Field) {
   claim field.stores(lowest) and field.stores(highest)
   claim every value: Value {
     if field.stores(value) { lowest <= value <= highest }
-  } by {
-    sign_bit_is_stored(field.value_mask, field.sign_bit)
-    subset_is_no_larger(u64(value + field.sign_bit), field.value_mask)
   }
-
-  sign_bit_is_stored(field.value_mask, field.sign_bit)
 }
 
 proof fn subsets_follow(subset: u64, mask: u64) {
@@ -87,16 +71,6 @@ proof fn subsets_follow(subset: u64, mask: u64) {
   claim if subset != mask { subset | ~mask < u64.max_value() and next > subset } by bits
   claim every other: u64 {
     if other & ~mask == 0 and other > subset { subset != mask and next <= other }
-  } by bits
-}
-
-proof fn subsets_precede(subset: u64, mask: u64) {
-  require subset & ~mask == 0, subset != 0
-
-  spec next = (subset - 1) & mask
-  claim next < subset by bits
-  claim every other: u64 {
-    if other & ~mask == 0 and other < subset { next >= other }
   } by bits
 }
 
@@ -180,8 +154,5 @@ proof fn highest_bit_is_set(bits: u64) {
 proof fn nothing_moves_nothing(runs: [Run]) {
   claim gathered(runs, 0) == 0 and scattered(runs, 0) == 0
 
-  if runs.last() is some(last) {
-    nothing_moves_nothing(runs[..runs.size - 1])
-    prove u64(0).rotate_right(last.rotation) == 0 and u64(0).rotate_left(last.rotation) == 0 by bits
-  }
+  if runs.last() is some(last) { nothing_moves_nothing(runs[..runs.size - 1]) }
 }

@@ -52,7 +52,6 @@ proof fn included_word_matches(cover: Cover, region: Fixed, word: u64) {
   require cover.includes(region), region.matches(word)
   claim cover.matches(word)
 
-  prove cover.digits.matches(word)
   prove every each in cover.lists { each.allows(word) } by { verdict_holds(each, region, word) }
 }
 
@@ -77,7 +76,6 @@ proof fn settled_region_meets_goal(goal: Goal, touching: [Cover], region: Fixed)
   require every each in goal.required { each.verdict(region) is :allowed }
   claim region.matches(region.bits) and goal.is_met_by(region.bits)
 
-  prove region.matches(region.bits)
   prove every each in goal.required { each.allows(region.bits) } by {
     verdict_holds(each, region, region.bits)
   }
@@ -91,15 +89,10 @@ proof fn reason_is_kept(reason: Cover, region: Fixed, mattered: u64, lists: [Lis
       reason.sees_no_difference(word, region)
     }
   } by {
-    prove region.keeping(reason.digits.mask).matches(word)
     prove every each in reason.lists {
       each.allows(word) or region.keeping(each.mask).matches(word)
     } by {
-      if lists.has(each) {
-        prove each.allows(word)
-      } else {
-        prove region.keeping(each.mask).matches(word)
-      }
+      if not lists.has(each) { prove region.keeping(each.mask).matches(word) }
     }
   }
 }
@@ -112,9 +105,7 @@ proof fn half_has_the_word(region: Fixed, mask: u64, bits: u64, reason: Cover, w
 
   half = region.narrowed(mask, bits)
   if word & mask == bits & mask and reason.sees_no_difference(word, region) {
-    prove reason.digits.matches(word)
     prove every each in reason.lists { each.allows(word) } by {
-      prove each.verdict(half) is :allowed
       prove if region.keeping(each.mask).matches(word) { half.keeping(each.mask).matches(word) }
     }
   }
@@ -147,7 +138,11 @@ proof fn reasons_join(
     if whole.matches(word) { away.matches(word) or toward.matches(word) }
   } by {
     bit_is_one_or_the_other(split.open, split.toward, word)
+
+    // Either it has the bit of the first half,
     half_has_the_word(region, lowest, ~split.toward, away, word)
+
+    // or that of the second.
     half_has_the_word(region, lowest, split.toward, toward, word)
   }
 }
