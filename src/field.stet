@@ -185,7 +185,7 @@ fn value_above(value: Value, value_mask: u64, sign_bit: u64) -> Value? {
     }
   }
 
-  subset = u64(value + sign_bit)
+  subset = try subset_for(value, sign_bit)
   proof subsets_follow(subset, value_mask)
   if subset == value_mask { return none }
   Value(((subset | ~value_mask) + 1) & value_mask) - sign_bit
@@ -201,10 +201,13 @@ fn value_below(value: Value, value_mask: u64, sign_bit: u64) -> Value? {
     }
   }
 
-  subset = u64(value + sign_bit)
+  subset = try subset_for(value, sign_bit)
   if subset == 0 { return none }
   Value((subset - 1) & value_mask) - sign_bit
 }
+
+// Returns none if the value is too far out for any field with that sign bit.
+fn subset_for(value: Value, sign_bit: u64) -> u64? { u64.of(try value.checked_add(sign_bit)) }
 
 // Maps the word's bit at position to the value's bit of that number.
 fn add_bit(edit runs: List<Run>, position: BitNumber, number: BitNumber) {
