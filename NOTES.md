@@ -32,4 +32,4 @@ None.
 - A pattern's fields are listed in the order that their letters first appear.
 - A field's sign and order are declared at most once, and so is its list. Its brackets list one bit number from 0 to 63 for each of its letters, with no repeats, and the highest is the sign of a signed field. A last `;` is allowed.
 - `!=` is one part of a declaration, and so is a number with its `-` and its prefix. The prefixes are in lower case. A number may have leading zeros, but no `+` or `_`.
-- A number that its field can't hold is pointed to. A list that leaves no value is pointed to at its letter.
+- A ParseError points at a number that its field can't hold, and at the letter of a list that leaves no value.

@@ -12,6 +12,9 @@ fn main() {
   Console.print(word.to_radix(2, 12))  // 011010100100
   if move.unpack(word) is some(values) { Console.print("{values['s']}") }  // -7
 
+  copy_from = parse("10 ssss; s != 0, 12:15")
+  Console.print("{copy_from.matches(0b10_0000)}")  // false
+
   decoder = Table.new([parse("1xxx"), parse("11aa"), parse("x0x1")])
   if decoder.lookup(0b1101) is some(row) { Console.print("row {row} wins") }  // row 1 wins
   for overlap in decoder.overlaps() {
@@ -35,6 +38,22 @@ A field's letters needn't be together. It's unsigned and read from left to right
 | `aaaa; a = [0:3]` | Its bits are reversed. |
 | `aaaa; a = signed [4:1]` | Bit 0 isn't stored, so `a` is an even number from -16 to 14. |
 
+### Ruling out values
+A second kind of declaration lists values that a field mustn't have. A word with one of them doesn't match or unpack, and `pack` and `set` refuse it.
+
+| Pattern | Meaning |
+|-|-|
+| `dddd; d != 0, 2, 8:11` | `d` isn't 0, 2, or anything from 8 to 11. |
+| `cccc; c != 0b1111` | `c` isn't 15. A plain `1111` is decimal, and is refused here. |
+| `aaaa; a = signed [4:1]; a != -2:-16, 0xE` | `a` is an even number from 0 to 12. |
+
+- A list has one or more numbers or ranges, with commas between. A range includes both ends, in either order. Items may repeat or overlap.
+- A number is decimal, binary after `0b`, or hexadecimal after `0x` with digits in either case. It may have `-` directly in front.
+- The numbers are the field's values as `unpack` gives them, after its sign and order are applied. So all ones in a signed field is `-1`.
+- A field has at most one list, before or after any declaration of its sign and order.
+- The text is refused if the field's bits can't hold a number or an end of a range, or if the list leaves the field no value.
+- A list fixes no bits, even if it leaves just one value. So in a table, only digits decide the ranking and which pattern wins, and lists decide which patterns match. A word that a special case rules out falls to the general case.
+
 ## The calls
 A word is a `u64`. A field's value is an `i128`, so that it can be any `u64` or any `Int`. Pass either as it is, and convert back with `u64(value)` or `Int(value)`. A row is a pattern's position in the list that its table was made from. Every failure prints as a message.
 
@@ -42,12 +61,13 @@ A word is a `u64`. A field's value is an `i128`, so that it can be any `u64` or 
 |-|-|
 | `parse(text)` | Returns a `Pattern`, or fails with a `ParseError` that says where and why. |
 | `pattern.width`, `.mask`, `.bits` | How many bits it has, which are fixed, and which of those are 1. |
-| `pattern.matches(word)` | Whether the word has the fixed bits, and no bit set above the width. |
+| `pattern.matches(word)` | Whether the word has the fixed bits, no bit set above the width, and no value that's ruled out. |
 | `pattern.unpack(word)` | A Map from each letter to its value, or none if the word doesn't match. |
-| `pattern.pack(values)` | Builds a word, with 0 for each `x`. It fails with `DoesNotFit`, or with a `NameError` for a letter that's missing or unknown. |
+| `pattern.pack(values)` | Builds a word, with 0 for each `x`. It fails with `DoesNotFit` for a value that the bits can't hold, `RuledOut` for one that they can but a list rules out, or a `NameError` for a letter that's missing or unknown. |
 | `pattern.wins_over(other)` | Whether it's as wide, fixes all the same bits to the same values, and fixes more. |
-| `pattern.fields`, `.field(letter)` | Its fields. Each has `name`, `mask`, `value_mask`, `is_signed()`, `min()` and `max()`. |
-| `field.get(word)`, `.set(word, value)` | Reads one field, or returns the word with it changed. They build no Map, so use them in a hot loop. `set` fails with `DoesNotFit`. |
+| `pattern.fields`, `.field(letter)` | Its fields. Each has `name`, `mask`, `value_mask`, `is_signed()`, and `min()` and `max()`, which are its smallest and largest values that aren't ruled out. |
+| `field.ruled_out()` | Its list in the order written, as a `ValueRange { low, high }` for each item. |
+| `field.get(word)`, `.set(word, value)` | Reads one field, or returns the word with it changed. They build no Map, so use them in a hot loop. `get` gives whatever the word holds, even if it's ruled out. `set` fails with `DoesNotFit` or `RuledOut`. |
 | `Table.new(patterns)` | Makes a table, or fails with `MixedWidths`. |
 | `decoder.patterns`, `.ranking` | The patterns as they were given, and their rows with special cases first. |
 | `decoder.lookup(word)` | The row that wins over every other match, or none if nothing matches. If no match wins, it fails with an `Overlap`. |
@@ -59,23 +79,28 @@ An overlap is *unresolved* if two patterns match a word, neither wins over the o
 ## Speed
 In bench/main.stet, reading a field takes about 5 ns. A lookup takes about 20 ns among 50 patterns and 100 ns among 1,000, and checking 16,000 patterns for overlaps takes a quarter of a second.
 
-Two kinds of table cost `overlaps` much more, so if a stranger writes the table, call it in `tasks.isolated` with limits on CPU and memory:
+A range costs about the same however wide it is, and lists in many fields add up rather than multiply. Three rows with lists in 15 fields are checked for overlaps in under a millisecond, and 1,026 rows with 13 lists each in a tenth of a second. A lookup among those takes about 300 ns.
+
+Some tables cost `overlaps` much more, so if a stranger writes the table, call it in `tasks.isolated` with limits on CPU and memory:
 - Deciding whether many special cases together cover an overlap is as hard as SAT. Special cases on unrelated flags are cheap, but 258 rows of interlocking parity checks were still running when stopped after 20 seconds.
-- Each pair of rows can be an overlap, so 4,000 copies of one pattern give 8 million of them.
+- Lists can make such a puzzle too. Of 16 tables whose 200 special cases had the same digits and shared the words out by ranges, one took 13 seconds and the rest about a tenth. Rows that each scatter their listed fields over the word in a different way can take seconds or more.
+- Each pair of rows can be an overlap, so 4,000 copies of one pattern give 8 million of them. A pair that only its lists keep apart needs a search too, so 8,000 rows that each allow one range of a 32-bit field take 18 seconds.
 
 ## What's proved
 Of a pattern's text:
 - `parse` accepts a text exactly when it follows the notation.
 - The pattern has the width, the digits and the fields that the text shows, with the fields in the order that their letters first appear.
 - In any word, a field's value is made of the bits under its letter, in the order and with the sign that the text gives it.
+- Each field has the list that the text gives it, in the order written. A list is refused if the bits can't hold one of its numbers, or if it leaves no value.
 
 Of values:
 - Packing values and unpacking the word gives the same values. So a value that doesn't fit is refused, and never cut short.
-- Values are only refused if no word has them. A field holds its own `min()` and `max()`, and nothing beyond them.
+- A word matches, and unpacks, exactly when it has the digits, nothing above the width, and no value that's in its field's list. `pack` and `set` refuse every value that's in its field's list.
+- Every value that fits and isn't ruled out is accepted. A field accepts its own `min()` and `max()`, and nothing beyond them.
 - `pack` leaves ignored bits as 0. Setting a field changes no other field and no fixed bit.
-- A refusal names a letter that really is missing or unknown, or a value that really doesn't fit, along with its field's limits.
+- A refusal names a letter that really is missing or unknown, a value that really doesn't fit, along with its field's limits, or a value that fits and really is ruled out.
 
-Of tables:
+Of tables, where a row only matches a word that its lists allow:
 - A table is refused exactly when its widths differ, and the failure names the first row that differs from row 0.
 - A pattern wins over another of its width exactly when it fixes all the same bits and more.
 - The ranking lists each row once, and never puts a special case below its general case. Rows that fix more bits come first, and those that fix as many keep the table's order. `matching` lists just the rows that match, in that order.
@@ -88,7 +113,7 @@ Of every call:
 
 ## Where the proofs stop
 - "The notation" means src/grammar.stet, which restates this page's rules for the prover. That the two agree is only tested.
-- A call can still run out of memory, or of a stack that's too small. The one recursion, in `overlaps`, is proved to be at most 65 calls deep.
+- A call can still run out of memory, or of a stack that's too small. The two recursions, both in `overlaps`, are proved to be at most 65 calls deep.
 - Nothing says how soon a call ends (see Speed).
 - A few indexes and ranges are still checked at run time, though they're proved to pass.
 - The proofs assume what Stet's libraries claim of themselves, such as that a sort is stable.
@@ -96,5 +121,5 @@ Of every call:
 ## What's only tested
 - That the notation is the one described here. Tests compare `parse` with a separate plain reader on random, damaged and odd texts, with a model that moves one bit at a time, and with RISC-V words from LLVM's assembler.
 - The wording of each failure, where a `ParseError` points, and which fault `pack` reports if there are several.
-- That special cases on unrelated flags don't slow `overlaps` down.
+- That special cases on unrelated flags, wide ranges, long lists and lists in many fields don't slow `overlaps` down.
 - That the example above runs, and that adding the package warns of no panic or endless loop.

@@ -13,6 +13,7 @@ pub type Table {
   pub readonly ranking: List<Size>,
   // Its positions are those of the ranking. It knows the rows' digits, but not their lists.
   index: Index,
+  // Without any, the index alone says which rows match.
   has_lists: Bool,
 }
   claim @has_lists == any each in @patterns { each.has_lists }
