@@ -83,7 +83,7 @@ A range costs about the same however wide it is, and lists in many fields add up
 
 Some tables cost `overlaps` much more, so if a stranger writes the table, call it in `tasks.isolated` with limits on CPU and memory:
 - Deciding whether many special cases together cover an overlap is as hard as SAT. Special cases on unrelated flags are cheap, but 258 rows of interlocking parity checks were still running when stopped after 20 seconds.
-- Lists can make such a puzzle too. Of 16 tables whose 200 special cases had the same digits and shared the words out by ranges, one took 13 seconds and the rest about a tenth. Rows that each scatter their listed fields over the word in a different way can take seconds or more.
+- Lists can make such a puzzle too. Of eight tables whose 200 special cases had the same digits and shared the words out by ranges, one took 13 seconds and the rest about a tenth. Rows that each scatter their listed fields over the word in a different way can take seconds or more.
 - Each pair of rows can be an overlap, so 4,000 copies of one pattern give 8 million of them. A pair that only its lists keep apart needs a search too, so 8,000 rows that each allow one range of a 32-bit field take 18 seconds.
 
 ## What's proved
