@@ -1,7 +1,7 @@
 # Notes
 
 ## Open questions
-None.
+- What should `pack_partial` do if I leave out a field whose list rules out 0, such as `s` in `10 ssss; s != 0`? The ticket says that I may leave out any field and that it's then 0, but rule 10 says that a value that's ruled out is never written, and the pattern wouldn't match that word. For now rule 10 wins: the call fails with `RuledOut` for that field and the value 0, as if I had given 0.
 
 ## Rules that must always hold
 1. If I pack values and unpack the word, I get the same values.
@@ -14,6 +14,8 @@ None.
 8. My pattern has just the digits, fields, order, sign and lists that I wrote, and a text that breaks the notation is refused.
 9. No text, word, value or table makes a call panic or run forever.
 10. A value that my pattern rules out is never matched, unpacked or written.
+11. In a word from `pack_partial`, each field that I gave has my value, and each field that I left out is 0.
+12. If I give every field, `pack` and `pack_partial` give the same word or the same refusal.
 
 ## Other rules
 - A field's sign, order and list are declared after the bits.
@@ -24,6 +26,7 @@ None.
 - Overlaps are listed by their first row and then their second, and `first` is always the earlier row.
 - Of two patterns with the same digits, neither wins, even if their fields or lists differ.
 - If `pack` finds several faults, it reports the first unknown letter, and otherwise the leftmost field that's missing, doesn't fit or is ruled out.
+- `pack_partial` reports faults in the same order. A field that's left out is at fault only if its list rules out 0, and then it takes its turn among those that were given.
 - A value that the bits can't hold is refused as not fitting, even if it's inside a range that's ruled out. The limits in that refusal are the smallest and largest values that are allowed.
 - A lookup that fails names the two highest-ranked matches that no other match wins over.
 - A table may be empty, and then matches nothing.
