@@ -36,8 +36,8 @@ internal spec fn is_laid_out(width: Width, mask: u64, fields: [Field]) -> Bool {
 // The value of each field, by its letter.
 pub type FieldValues = Map<Char, Value>
 
-// A value that was left out isn't taken as 0, and an extra one isn't dropped, since either would
-// hide a mistyped letter.
+// An extra value is never dropped, since that would hide a mistyped letter. pack doesn't take a
+// value that was left out as 0, since that would hide a forgotten one.
 pub type NameError = missing(Char) | unknown(Char)
 
 NameError is Shown {
@@ -167,6 +167,18 @@ pub fn Pattern.pack(self, values: FieldValues) -> u64 fails NameError | DoesNotF
 
   proof unpacks_to(self, word, values)
   word
+}
+
+// Builds a word from values for any of the fields, and takes the others as 0. So a field whose list
+// rules out 0 can't be left out, and is refused as RuledOut. No letter is refused as missing.
+pub fn Pattern.pack_partial(self, values: FieldValues) -> u64
+    fails NameError | DoesNotFit | RuledOut {
+  var filled = copy values
+  for each in @fields {
+    if not values.has(each.name) { filled[each.name] = 0 }
+  }
+
+  @pack(filled)
 }
 
 // No field's value in the word is in that field's list.

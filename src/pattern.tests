@@ -97,3 +97,72 @@ test "a list fixes no bits, even if it leaves one value" {
   expect single.mask == 0b100 and single.bits == 0b100
   expect not single.wins_over(parse("1aa")) and parse("100").wins_over(single)
 }
+
+test "a control register is packed from just the fields that are on" {
+  control = parse("e i x r pppp mm xx cccc")
+  expect control.pack_partial(Map.of_pairs([('e', 1), ('p', 3)])) == 0x8300
+  expect control.unpack(0x8300)
+    == FieldValues.of_pairs([('e', 1), ('i', 0), ('r', 0), ('p', 3), ('m', 0), ('c', 0)])
+  expect control.pack_partial(FieldValues()) == 0
+}
+
+const signed_sample = "01dd d0ss ssxx; s = signed"
+
+test "any of the fields may be given, or all or none, and the digits are kept" {
+  move = parse(signed_sample)
+  expect move.pack_partial(Map.of_pairs([('s', -7)])) == 0x424
+  expect move.pack_partial(Map.of_pairs([('d', 5)])) == 0x680
+  expect move.pack_partial(FieldValues()) == 0x400
+  both = FieldValues.of_pairs([('d', 5), ('s', -7)])
+  expect move.pack_partial(both) == 0x6A4 and move.pack(both) == 0x6A4
+}
+
+test "pack_partial names the first unknown letter, and otherwise the leftmost field at fault" {
+  move = parse(signed_sample)
+  expect move.pack_partial(Map.of_pairs([('s', 8)])) fails DoesNotFit {
+    field: 's',
+    value: 8,
+    min: -8,
+    max: 7,
+  }
+
+  expect move.pack_partial(Map.of_pairs([('D', 5)])) fails NameError.unknown('D')
+  expect move.pack_partial(Map.of_pairs([('d', 8), ('q', 1)])) fails NameError.unknown('q')
+  expect move.pack_partial(Map.of_pairs([('x', 0), ('q', 0)])) fails NameError.unknown('x')
+  expect move.pack_partial(Map.of_pairs([('s', 8), ('d', 8)])) fails DoesNotFit { field: 'd', .. }
+}
+
+test "pack still refuses a field that's left out" {
+  expect parse(signed_sample).pack(Map.of_pairs([('s', -7)])) fails NameError.missing('d')
+}
+
+test "a value that's given alone is written in its field's order" {
+  bne = parse("iiiiiii ttttt sssss 001 iiiii 1100011; i = signed [12|10:5|4:1|11]")
+  expect bne.pack_partial(Map.of_pairs([('s', 10), ('i', -4)])) == 0xFE05_1EE3
+  expect bne.pack_partial(Map.of_pairs([('i', 3)])) fails DoesNotFit { field: 'i', value: 3, .. }
+}
+
+test "pack_partial fills half of a full word, and packs a pattern that has no fields" {
+  halves = parse("a".repeat(32) + "b".repeat(32))
+  expect halves.pack_partial(Map.of_pairs([('a', 0xFFFF_FFFF)])) == 0xFFFF_FFFF_0000_0000
+  expect parse("10x1").pack_partial(FieldValues()) == 0b1001
+}
+
+test "a field can't be left out if its list rules out 0" {
+  move = parse("100 0 ddddd sssss 10; s != 0; d != 2")
+  expect move.pack_partial(Map.of_pairs([('s', 1)])) == 0x8006
+  expect move.pack_partial(Map.of_pairs([('d', 5)])) fails RuledOut { field: 's', value: 0 }
+  expect move.pack_partial(FieldValues()) fails RuledOut { field: 's', value: 0 }
+  expect parse("aaa; a = signed; a != -1:1").pack_partial(FieldValues()) fails RuledOut {
+    field: 'a',
+    value: 0,
+  }
+}
+
+test "a field that can't be left out takes its turn among the faults" {
+  pattern = parse("aabbcc; b != 0; a != 2")
+  expect pattern.pack_partial(Map.of_pairs([('c', 4)])) fails RuledOut { field: 'b', value: 0 }
+  expect pattern.pack_partial(Map.of_pairs([('a', 4)])) fails DoesNotFit { field: 'a', .. }
+  expect pattern.pack_partial(Map.of_pairs([('a', 2)])) fails RuledOut { field: 'a', value: 2 }
+  expect pattern.pack_partial(Map.of_pairs([('B', 1)])) fails NameError.unknown('B')
+}
