@@ -2,7 +2,7 @@
 
 import ./covers { Cover }
 import ./exclusions { is_listed }
-import ./field { DoesNotFit, Field, RuledOut, Value, other_bits_are_ignored }
+import ./field { DoesNotFit, Field, RuledOut, Value, other_bits_are_ignored, zero_has_no_bits }
 import ./fixed { Fixed }
 
 // A word is a u64.
@@ -117,6 +117,10 @@ pub fn Pattern.unpack(self, word: u64) -> FieldValues? {
 pub fn Pattern.pack(self, values: FieldValues) -> u64 fails NameError | DoesNotFit | RuledOut {
   claim if succeeds { @unpack(result) == values }
   claim if succeeds { @has_no_stray_bits(result) }
+  claim if succeeds {
+    @matches(result) and every each in @fields { values.get(each.name) == each.get(result) }
+  }
+
   claim every each in @fields {
     if values.get(each.name) is some(value) and is_listed(value, each.ruled_out()) { fails }
   }
@@ -135,18 +139,11 @@ pub fn Pattern.pack(self, values: FieldValues) -> u64 fails NameError | DoesNotF
   }
 
   claim if fails DoesNotFit(refusal) {
-    values.get(refusal.field) == refusal.value and any each in @fields {
-      (each.name, each.min(), each.max()) == (refusal.field, refusal.min, refusal.max)
-        and every other: u64 { each.get(other) != refusal.value }
-    }
+    values.get(refusal.field) == refusal.value and @really_does_not_fit(refusal)
   }
 
   claim if fails RuledOut(refusal) {
-    values.get(refusal.field) == refusal.value and any each in @fields {
-      each.name == refusal.field
-        and is_listed(refusal.value, each.ruled_out())
-        and any other: u64 { each.get(other) == refusal.value }
-    }
+    values.get(refusal.field) == refusal.value and @really_is_ruled_out(refusal)
   }
 
   for name, _ in values {
@@ -173,12 +170,86 @@ pub fn Pattern.pack(self, values: FieldValues) -> u64 fails NameError | DoesNotF
 // rules out 0 can't be left out, and is refused as RuledOut. No letter is refused as missing.
 pub fn Pattern.pack_partial(self, values: FieldValues) -> u64
     fails NameError | DoesNotFit | RuledOut {
+  claim if succeeds {
+    every each in @fields {
+      each.get(result) == (values.get(each.name) else 0)
+        and (values.has(each.name) or result & each.mask == 0)
+    }
+  }
+
+  // The word is always one that the pattern can read back, and no value is dropped from it.
+  claim if succeeds { @matches(result) and @has_no_stray_bits(result) }
+  claim if succeeds {
+    every name, value in values { @unpack(result)?.get(name) == value }
+  }
+
+  // A failure never blames a letter or a value that's fine.
+  claim if fails NameError(problem) {
+    problem is :unknown(name) and @field(name) is none and values.has(name)
+  }
+
+  claim if fails DoesNotFit(refusal) {
+    values.get(refusal.field) == refusal.value and @really_does_not_fit(refusal)
+  }
+
+  claim if fails RuledOut(refusal) {
+    (values.get(refusal.field) else 0) == refusal.value and @really_is_ruled_out(refusal)
+  }
+
+  // Giving every field is the same as calling pack.
+  spec is_complete = every each in @fields { values.has(each.name) }
+  claim if is_complete and succeeds { @pack(values) returns word and word == result }
+  claim if is_complete and fails NameError(problem) {
+    @pack(values) fails NameError(other) and other == problem
+  }
+
+  claim if is_complete and fails DoesNotFit(refusal) {
+    @pack(values) fails DoesNotFit(other) and other == refusal
+  }
+
+  claim if is_complete and fails RuledOut(refusal) {
+    @pack(values) fails RuledOut(other) and other == refusal
+  }
+
   var filled = copy values
-  for each in @fields {
+  for at, each in @fields {
+    invariant if is_complete { identical(filled, values) }
+    invariant every name: Char {
+      filled.get(name)
+        == if not values.has(name) and (any i in 0..at { @fields[i].name == name }) {
+          0
+        } else {
+          values.get(name)
+        }
+    }
+
     if not values.has(each.name) { filled[each.name] = 0 }
   }
 
-  @pack(filled)
+  prove every each in @fields { each.get(0) == 0 } by { zero_has_no_bits(each, 0) }
+  word = @pack(filled)
+  prove every each in @fields { values.has(each.name) or word & each.mask == 0 } by {
+    zero_has_no_bits(each, word)
+  }
+
+  word
+}
+
+// No word gives the field that value, and the limits are the field's.
+pub spec fn Pattern.really_does_not_fit(self, refusal: DoesNotFit) -> Bool {
+  any each in @fields {
+    (each.name, each.min(), each.max()) == (refusal.field, refusal.min, refusal.max)
+      and every other: u64 { each.get(other) != refusal.value }
+  }
+}
+
+// The field's bits can hold the value, and it's in the field's list.
+pub spec fn Pattern.really_is_ruled_out(self, refusal: RuledOut) -> Bool {
+  any each in @fields {
+    each.name == refusal.field
+      and is_listed(refusal.value, each.ruled_out())
+      and any other: u64 { each.get(other) == refusal.value }
+  }
 }
 
 // No field's value in the word is in that field's list.

@@ -122,3 +122,18 @@ internal proof fn other_bits_are_ignored(field: Field, a: u64, b: u64) {
   gather_undoes_scatter(field.runs, a, bits)
   gather_undoes_scatter(field.runs, b, bits)
 }
+
+// Whatever its order and sign, a field is 0 just when all of its bits are.
+internal proof fn zero_has_no_bits(field: Field, word: u64) {
+  claim (field.get(word) == 0) == (word & field.mask == 0)
+
+  gather_undoes_scatter(field.runs, word, 0)
+  zero_is_scattered_to_zero(field.runs)
+  flipping_the_sign_adds_it(gathered(field.runs, word), field.sign_bit)
+}
+
+proof fn zero_is_scattered_to_zero(runs: [Run]) {
+  claim scattered(runs, 0) == 0
+
+  if runs.size > 0 { zero_is_scattered_to_zero(runs[..runs.size - 1]) }
+}
