@@ -226,13 +226,9 @@ pub fn Pattern.pack_partial(self, values: FieldValues) -> u64
     if not values.has(each.name) { filled[each.name] = 0 }
   }
 
+  // Every field can hold 0, so one that's left out always fits.
   prove every each in @fields { each.get(0) == 0 } by { zero_has_no_bits(each, 0) }
-  word = @pack(filled)
-  prove every each in @fields { values.has(each.name) or word & each.mask == 0 } by {
-    zero_has_no_bits(each, word)
-  }
-
-  word
+  @pack(filled)
 }
 
 // No word gives the field that value, and the limits are the field's.

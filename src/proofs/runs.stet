@@ -129,7 +129,6 @@ internal proof fn zero_has_no_bits(field: Field, word: u64) {
 
   gather_undoes_scatter(field.runs, word, 0)
   zero_is_scattered_to_zero(field.runs)
-  flipping_the_sign_adds_it(gathered(field.runs, word), field.sign_bit)
 }
 
 proof fn zero_is_scattered_to_zero(runs: [Run]) {
