@@ -4,7 +4,7 @@
 - What should `pack_partial` do if I leave out a field whose list rules out 0, such as `s` in `10 ssss; s != 0`? The ticket says that I may leave out any field and that it's then 0, but rule 10 says that a value that's ruled out is never written, and the pattern wouldn't match that word. For now rule 10 wins: the call fails with `RuledOut` for that field and the value 0, as if I had given 0.
 
 ## Rules that must always hold
-1. If I pack values and unpack the word, I get the same values.
+1. If I pack values and unpack the word, I get the same values, along with 0 for each field that I left out of `pack_partial`.
 2. A value that my field can't hold is refused and never cut short. Every value that fits and isn't ruled out is accepted.
 3. Writing one field never disturbs another field or a fixed bit.
 4. A pattern wins over another only if it fixes all the same bits and more. Neither a list nor the order of my table ever picks a winner.

@@ -12,6 +12,10 @@ fn main() {
   Console.print(word.to_radix(2, 12))  // 011010100100
   if move.unpack(word) is some(values) { Console.print("{values['s']}") }  // -7
 
+  control = parse("e i x r pppp mm xx cccc")
+  enabled = control.pack_partial(FieldValues.of_pairs([('e', 1), ('p', 3)]))
+  Console.print(enabled.hex(4))  // 8300
+
   copy_from = parse("10 ssss; s != 0, 12:15")
   Console.print("{copy_from.matches(0b10_0000)}")  // false
 
@@ -39,7 +43,7 @@ A field's letters needn't be together. It's unsigned and read from left to right
 | `aaaa; a = signed [4:1]` | Bit 0 isn't stored, so `a` is an even number from -16 to 14. |
 
 ### Ruling out values
-A second kind of declaration lists values that a field mustn't have. A word with one of them doesn't match or unpack, and `pack` and `set` refuse it.
+A second kind of declaration lists values that a field mustn't have. A word with one of them doesn't match or unpack, and `pack`, `pack_partial` and `set` refuse it.
 
 | Pattern | Meaning |
 |-|-|
@@ -63,7 +67,8 @@ A word is a `u64`. A field's value is an `i128`, so that it can be any `u64` or 
 | `pattern.width`, `.mask`, `.bits` | How many bits it has, which are fixed, and which of those are 1. |
 | `pattern.matches(word)` | Whether the word has the fixed bits, no bit set above the width, and no value that's ruled out. |
 | `pattern.unpack(word)` | A Map from each letter to its value, or none if the word doesn't match. |
-| `pattern.pack(values)` | Builds a word, with 0 for each `x`. It fails with `DoesNotFit` for a value that the bits can't hold, `RuledOut` for one that they can but a list rules out, or a `NameError` for a letter that's missing or unknown. |
+| `pattern.pack(values)` | Builds a word from a value for every field, with 0 for each `x`. It fails with `DoesNotFit` for a value that the bits can't hold, `RuledOut` for one that they can but a list rules out, or a `NameError` for a letter that's missing or unknown. |
+| `pattern.pack_partial(values)` | Builds a word from values for any of the fields, all or none. The fields that are left out are 0. It fails as `pack` does, except that no letter is missing. If a field's list rules out 0, leaving it out fails with `RuledOut`, since the pattern wouldn't match the word. |
 | `pattern.wins_over(other)` | Whether it's as wide, fixes all the same bits to the same values, and fixes more. |
 | `pattern.fields`, `.field(letter)` | Its fields. Each has `name`, `mask`, `value_mask`, `is_signed()`, and `min()` and `max()`, which are its smallest and largest values that aren't ruled out. |
 | `field.ruled_out()` | Its list in the order written, as a `ValueRange { low, high }` for each item. |
@@ -73,6 +78,8 @@ A word is a `u64`. A field's value is an `i128`, so that it can be any `u64` or 
 | `decoder.lookup(word)` | The row that wins over every other match, or none if nothing matches. If no match wins, it fails with an `Overlap`. |
 | `decoder.matching(word)` | Every row that matches, in the order of the ranking. |
 | `decoder.overlaps()` | An `Overlap { first, second, word }` for each pair of rows whose overlap is unresolved. |
+
+If `pack` or `pack_partial` finds several faults, it reports the first unknown letter, and otherwise the leftmost field that's at fault.
 
 An overlap is *unresolved* if two patterns match a word, neither wins over the other, and no third pattern that matches the word wins over both.
 
@@ -94,11 +101,17 @@ Of a pattern's text:
 - Each field has the list that the text gives it, in the order written. A list is refused if the bits can't hold one of its numbers, or if it leaves no value.
 
 Of values:
-- Packing values and unpacking the word gives the same values. So a value that doesn't fit is refused, and never cut short.
+- Packing values with `pack` and unpacking the word gives the same values. So a value that doesn't fit is refused, and never cut short.
 - A word matches, and unpacks, exactly when it has the digits, nothing above the width, and no value that's in its field's list. `pack` and `set` refuse every value that's in its field's list.
 - Every value that fits and isn't ruled out is accepted. A field accepts its own `min()` and `max()`, and nothing beyond them.
 - `pack` leaves ignored bits as 0. Setting a field changes no other field and no fixed bit.
 - A refusal names a letter that really is missing or unknown, a value that really doesn't fit, along with its field's limits, or a value that fits and really is ruled out.
+
+Of `pack_partial`:
+- In its word, each field that was given has that value, and each field that was left out is 0, as are all of its bits. The digits are as written, and ignored bits are 0.
+- The pattern matches the word, so no field has a value that's ruled out, even one that was left out. Unpacking it gives back every value that was given, so an unknown letter is never dropped.
+- It only refuses a letter that really is unknown, a given value that really doesn't fit, or a value that really is ruled out, which may be the 0 of a field that was left out.
+- If every field is given, it returns the same word as `pack`, or the same refusal.
 
 Of tables, where a row only matches a word that its lists allow:
 - A table is refused exactly when its widths differ, and the failure names the first row that differs from row 0.
@@ -120,6 +133,6 @@ Of every call:
 
 ## What's only tested
 - That the notation is the one described here. Tests compare `parse` with a separate plain reader on random, damaged and odd texts, with a model that moves one bit at a time, and with RISC-V words from LLVM's assembler.
-- The wording of each failure, where a `ParseError` points, and which fault `pack` reports if there are several.
+- The wording of each failure, where a `ParseError` points, and which fault `pack` or `pack_partial` reports if there are several.
 - That special cases on unrelated flags, wide ranges, long lists and lists in many fields don't slow `overlaps` down.
 - That the example above runs, and that adding the package warns of no panic or endless loop.
