@@ -105,12 +105,12 @@ Of values:
 - A word matches, and unpacks, exactly when it has the digits, nothing above the width, and no value that's in its field's list. `pack` and `set` refuse every value that's in its field's list.
 - Every value that fits and isn't ruled out is accepted. A field accepts its own `min()` and `max()`, and nothing beyond them.
 - `pack` leaves ignored bits as 0. Setting a field changes no other field and no fixed bit.
-- A refusal names a letter that really is missing or unknown, a value that really doesn't fit, along with its field's limits, or a value that fits and really is ruled out.
+- A refusal always names a real fault: a letter that's missing or unknown, a value that doesn't fit, or one that fits but is ruled out. If the value doesn't fit, the refusal has its field's limits.
 
 Of `pack_partial`:
 - In its word, each field that was given has that value, and each field that was left out is 0, as are all of its bits. The digits are as written, and ignored bits are 0.
 - The pattern matches the word, so no field has a value that's ruled out, even one that was left out. Unpacking it gives back every value that was given, so an unknown letter is never dropped.
-- It only refuses a letter that really is unknown, a given value that really doesn't fit, or a value that really is ruled out, which may be the 0 of a field that was left out.
+- A refusal always names a real fault: an unknown letter, a given value that doesn't fit, or a value that's ruled out. That last may be the 0 of a field that was left out.
 - If every field is given, it returns the same word as `pack`, or the same refusal.
 
 Of tables, where a row only matches a word that its lists allow:
@@ -127,12 +127,12 @@ Of every call:
 ## Where the proofs stop
 - "The notation" means src/grammar.stet, which restates this page's rules for the prover. That the two agree is only tested.
 - A call can still run out of memory, or of a stack that's too small. The two recursions, both in `overlaps`, are proved to be at most 65 calls deep.
-- Nothing says how soon a call ends (see Speed).
+- Nothing says how soon a call ends, and `overlaps` can take minutes even on a small table (see Speed and REVIEWS.md).
 - A few indexes and ranges are still checked at run time, though they're proved to pass.
 - The proofs assume what Stet's libraries claim of themselves, such as that a sort is stable.
 
 ## What's only tested
 - That the notation is the one described here. Tests compare `parse` with a separate plain reader on random, damaged and odd texts, with a model that moves one bit at a time, and with RISC-V words from LLVM's assembler.
 - The wording of each failure, where a `ParseError` points, and which fault `pack` or `pack_partial` reports if there are several.
-- That special cases on unrelated flags, wide ranges, long lists and lists in many fields don't slow `overlaps` down.
+- That special cases on unrelated flags, wide ranges, long lists and lists in many fields don't slow `overlaps` down. In the timed tests of lists, a table's special cases all have the same fields. If their fields differ in size, five rows can take minutes, which is a known bug (see REVIEWS.md).
 - That the example above runs, and that adding the package warns of no panic or endless loop.
