@@ -1,7 +1,7 @@
 # Notes
 
 ## Open questions
-- What should `pack_partial` do if I leave out a field whose list rules out 0, such as `s` in `10 ssss; s != 0`? The ticket says that I may leave out any field and that it's then 0, but rule 10 says that a value that's ruled out is never written, and the pattern wouldn't match that word. For now rule 10 wins: the call fails with `RuledOut` for that field and the value 0, as if I had given 0.
+None.
 
 ## Rules that must always hold
 1. If I pack values and unpack the word, I get the same values, along with 0 for each field that I left out of `pack_partial`.
@@ -27,10 +27,12 @@
 - Of two patterns with the same digits, neither wins, even if their fields or lists differ.
 - If `pack` finds several faults, it reports the first unknown letter, and otherwise the leftmost field that's missing, doesn't fit or is ruled out.
 - `pack_partial` reports faults in the same order. A field that's left out is at fault only if its list rules out 0, and then it takes its turn among those that were given.
+- I can't leave a field out of `pack_partial` if its list rules out 0. The call fails with `RuledOut` for that field and the value 0, as if I had given 0.
 - A value that the bits can't hold is refused as not fitting, even if it's inside a range that's ruled out. The limits in that refusal are the smallest and largest values that are allowed.
 - A lookup that fails names the two highest-ranked matches that no other match wins over.
 - A table may be empty, and then matches nothing.
 - The digits 2 to 9 are refused among a pattern's bits.
+- A text that starts with `0b` or `0x`, or has a stray word among its bits, is read as bits, since `0b10` and `0x1x` are fair patterns.
 - Any Unicode white space may group the bits. In a declaration, only a space, tab, line feed, carriage return or form feed may separate the parts, and none is needed.
 - A pattern's fields are listed in the order that their letters first appear.
 - A field's sign and order are declared at most once, and so is its list. Its brackets list one bit number from 0 to 63 for each of its letters, with no repeats, and the highest is the sign of a signed field. A last `;` is allowed.

@@ -17,6 +17,12 @@ test "a scattered field is read from left to right" {
   expect parse("aabb 0aba").field('a')?.get(0b1000_0101) == 0b1011
 }
 
+test "what looks like a prefix, or a stray word, is read as bits" {
+  expect parse("0b10").width == 4 and parse("0b10").field('b')?.mask == 0b0100
+  expect parse("0x1x").width == 4 and parse("0x1x").mask == 0b1010
+  expect parse("1010 aaaa signed").width == 14
+}
+
 expect parse("KkXx").fields.map(each => each.name) == ['K', 'k', 'X']
 expect parse(" 01dd_d0ss\tssxx\r\n") == parse("01ddd0ssssxx")
 expect parse("1".repeat(64)).matches(u64.max_value())

@@ -159,6 +159,12 @@ test "a field can't be left out if its list rules out 0" {
   }
 }
 
+test "a pattern's only field has to be given if its list rules out 0" {
+  copy_from = parse("10 ssss; s != 0")
+  expect copy_from.pack_partial(FieldValues()) fails RuledOut { field: 's', value: 0 }
+  expect copy_from.pack_partial(Map.of_pairs([('s', 1)])) == 0x21
+}
+
 test "a field that can't be left out takes its turn among the faults" {
   pattern = parse("aabbcc; b != 0; a != 2")
   expect pattern.pack_partial(Map.of_pairs([('c', 4)])) fails RuledOut { field: 'b', value: 0 }
