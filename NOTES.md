@@ -22,6 +22,7 @@ None.
 - A word has 64 bits at most, and a table can't mix widths.
 - Special cases may together resolve an overlap, even that of a row that's listed twice, but each only on the words that it really matches.
 - The search for overlaps is exact, and has no limit of its own. Wide ranges, and lists in many fields at once, have to be quick.
+- In an address map, a special case for each page costs the search about as much as any other row.
 - The ranking goes by how many bits a pattern fixes, and rows that fix as many keep the table's order.
 - Overlaps are listed by their first row and then their second, and `first` is always the earlier row.
 - Of two patterns with the same digits, neither wins, even if their fields or lists differ.

@@ -37,28 +37,59 @@ internal fn uncovered_word(region: Cover, covers: [Cover]) -> u64? {
     return fixed.uncovered_word(region.digits, covers.map(cover => cover.digits))
   }
 
-  var learned = List<Cover>()
-  goal = Goal { required: region.lists, covers }
-  match goal.search(region.digits, covers, edit learned) {
-    :uncovered(word) => word
-    :covered(reason) => {
-      prove every word: u64 {
-        if region.matches(word) { reason.matches(word) }
-      } by {
-        included_word_matches(reason, region.digits, word)
-      }
+  if region.search(covers, none) is :uncovered(word) { word } else { none }
+}
 
-      none
+// Whether a short search shows that no word matches. It gives up after about as much work as it
+// would take to compare the lists with those of that many other rows.
+internal fn Cover.is_soon_found_empty(self, rows: Size) -> Bool {
+  claim every word: u64 {
+    if result { not @matches(word) }
+  }
+
+  steps = @steps_for(rows)
+  steps > 0 and @search([], steps) is :covered(_)
+}
+
+// A step for each range in the lists, that many times over.
+fn Cover.steps_for(self, times: Size) -> Int {
+  var steps = 0
+  for each in @lists {
+    steps = steps.saturating_add(each.ruled_out().size.saturating_mul(times))
+  }
+
+  steps
+}
+
+// Looks for a word that matches this and none of the covers, for at most that many steps if given.
+fn Cover.search(self, covers: [Cover], steps: Int?) -> Finding {
+  claim if result is :uncovered(word) { @matches(word) and not is_covered(word, covers) }
+  claim every word: u64 {
+    if result is :covered(_) and @matches(word) { is_covered(word, covers) }
+  }
+
+  claim if steps is none { result is not :unfinished }
+
+  var learned = List<Cover>(), steps_left = steps
+  goal = Goal { required: @lists, covers }
+  found = goal.search(@digits, covers, edit learned, edit steps_left)
+  if found is :covered(reason) {
+    prove every word: u64 {
+      if @matches(word) { reason.matches(word) }
+    } by {
+      included_word_matches(reason, @digits, word)
     }
   }
+
+  found
 }
 
 // It's met by a word that the required fields allow, and that none of the covers matches.
 data Goal { required: [Listed], covers: [Cover] }
 
 // A word that meets the goal, or else a reason why the region has none: a cover that includes the
-// whole region, and has no such word either.
-type Finding = uncovered(u64) | covered(Cover)
+// whole region, and has no such word either. A search that runs out of steps is unfinished.
+type Finding = uncovered(u64) | covered(Cover) | unfinished
 
 // This is fixed.search, except that it keeps the reasons that rest on a list. They hold for all the
 // values that the list allows, so the other fields aren't searched again for each stretch of those.
@@ -69,6 +100,7 @@ fn Goal.search(
   region: Fixed,
   nearby: [Cover],
   edit learned: List<Cover>,
+  edit steps_left: Int?,
   focus: u64 = 0,
   levels_left: BitCount = 64,
 ) -> Finding {
@@ -78,6 +110,13 @@ fn Goal.search(
   claim every each in learned { @is_absent_from(each) }
   claim if result is :uncovered(word) { region.matches(word) and @is_met_by(word) }
   claim if result is :covered(reason) { reason.includes(region) and @is_absent_from(reason) }
+  claim if (old steps_left) is none { steps_left is none and result is not :unfinished }
+
+  // It takes a step to look at the region, and one for each cover.
+  if steps_left is some(steps) {
+    if steps <= nearby.size { return :unfinished }
+    steps_left = steps - nearby.size - 1
+  }
 
   if @required.first_where(each => each.verdict(region) is :ruled_out) is some(refusing) {
     return :covered(Cover { digits: region.keeping(refusing.mask), lists: [] })
@@ -103,11 +142,11 @@ fn Goal.search(
   toward = region.narrowed(lowest, split.toward)
   proof fixed.halves_make_up_region(region, split.open, split.toward, away, toward)
 
-  first = @search(away, touching, edit learned, split.focus, levels_left - 1)
+  first = @search(away, touching, edit learned, edit steps_left, split.focus, levels_left - 1)
   :covered(reason_away) = first else return first
   if reason_away.includes(region) { return first }
 
-  second = @search(toward, touching, edit learned, split.focus, levels_left - 1)
+  second = @search(toward, touching, edit learned, edit steps_left, split.focus, levels_left - 1)
   :covered(reason_toward) = second else return second
   if reason_toward.includes(region) { return second }
 

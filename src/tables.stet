@@ -265,6 +265,11 @@ fn contested_word(a: Cover, b: Cover, others: [Cover]) -> u64? {
   }
 
   if a.wins_over(b) or b.wins_over(a) { return none }
+
+  // In an address map, nearly every pair is kept apart by its own lists, and going through the
+  // others would take far longer. The look is short, since two rows alone can be a puzzle that a
+  // special case saves us from solving.
+  if common.is_soon_found_empty(others.size) { return none }
   uncovered_word(common, others.filter(other => other.wins_over(a) and other.wins_over(b)))
 }
 
