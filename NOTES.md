@@ -9,13 +9,14 @@ None.
 3. Writing one field never disturbs another field or a fixed bit.
 4. A pattern wins over another only if it fixes all the same bits and more. Neither a list nor the order of my table ever picks a winner.
 5. A special case is always ranked above its general case.
-6. Every reported overlap includes a word that both patterns match, lists included.
+6. Every unresolved overlap is reported and no other, each with a word that both patterns match, lists included, and that has no winner.
 7. If my table reports no overlaps, every word that it matches has one winner.
 8. My pattern has just the digits, fields, order, sign and lists that I wrote, and a text that breaks the notation is refused.
 9. No text, word, value or table makes a call panic or run forever.
 10. A value that my pattern rules out is never matched, unpacked or written.
 11. In a word from `pack_partial`, each field that I gave has my value, and each field that I left out is 0.
 12. If I give every field, `pack` and `pack_partial` give the same word or the same refusal.
+13. If one special case resolves an overlap by itself, by repeating the two rows' fields and lists, the other special cases don't make that overlap slow to check.
 
 ## Other rules
 - A field's sign, order and list are declared after the bits.

@@ -37,7 +37,18 @@ internal fn uncovered_word(region: Cover, covers: [Cover]) -> u64? {
     return fixed.uncovered_word(region.digits, covers.map(cover => cover.digits))
   }
 
+  // Where one cover is enough, the search would still work through all the others' lists.
+  if covers.any(cover => cover.repeats(region)) { return none }
   if region.search(covers, none) is :uncovered(word) { word } else { none }
+}
+
+// Whether this has no digit that other lacks, and rules out no value of a field that other allows.
+fn Cover.repeats(self, other: Cover) -> Bool {
+  claim every word: u64 {
+    if result and other.matches(word) { @matches(word) }
+  }
+
+  @digits.includes(other.digits) and @lists.all(each => each.is_implied_by(other.lists))
 }
 
 // Whether a short search shows that no word matches. It gives up after about as much work as it
@@ -244,9 +255,7 @@ fn Cover.may_meet(self, region: Fixed) -> Bool {
 
 // It's only true if every word of the region matches.
 fn Cover.includes(self, region: Fixed) -> Bool {
-  @digits.mask & ~region.mask == 0
-    and @digits.meets(region)
-    and @lists.all(each => each.verdict(region) is :allowed)
+  @digits.includes(region) and @lists.all(each => each.verdict(region) is :allowed)
 }
 
 // The claims above are written in these terms.

@@ -61,6 +61,14 @@ internal fn Exclusions.share_of(self, low: Value, high: Value) -> Share {
   if range.low <= low and high <= range.high { :everything } else { :mixed }
 }
 
+// The merged range that has the value.
+internal fn Exclusions.range_with(self, value: Value) -> ValueRange? {
+  claim if result is some(range) { range.low <= value <= range.high and @merged.has(range) }
+
+  range = try @merged.get(@merged.partition_point(each => each.high < value))
+  if range.low <= value { range } else { none }
+}
+
 // The claims above are written in these terms.
 
 pub spec fn is_listed(value: Value, ranges: [ValueRange]) -> Bool {

@@ -178,7 +178,11 @@ fn Field.largest_outside(self, ranges: [ValueRange]) -> Value? {
 // subsets of value_mask, in order, and a carry passes through the bits that aren't stored.
 fn value_above(value: Value, value_mask: u64, sign_bit: u64) -> Value? {
   proved require is_storable(value, value_mask, sign_bit)
-  claim if result is some(next) { next > value and is_storable(next, value_mask, sign_bit) }
+
+  // This stands alone so that a plain check, such as `stet add`'s, sees that callers' loops end.
+  claim if result is some(next) { next > value }
+
+  claim if result is some(next) { is_storable(next, value_mask, sign_bit) }
   claim every other: Value {
     if other > value and is_storable(other, value_mask, sign_bit) {
       result is some(next) and next <= other
@@ -187,8 +191,10 @@ fn value_above(value: Value, value_mask: u64, sign_bit: u64) -> Value? {
 
   subset = try subset_for(value, sign_bit)
   proof subsets_follow(subset, value_mask)
-  if subset == value_mask { return none }
-  Value(((subset | ~value_mask) + 1) & value_mask) - sign_bit
+
+  // It only wraps around after the largest value.
+  following = ((subset | ~value_mask) +% 1) & value_mask
+  if following > subset { Value(following) - sign_bit } else { none }
 }
 
 // The next value down that the bits can hold.
@@ -207,7 +213,9 @@ fn value_below(value: Value, value_mask: u64, sign_bit: u64) -> Value? {
 }
 
 // Returns none if the value is too far out for any field with that sign bit.
-fn subset_for(value: Value, sign_bit: u64) -> u64? { u64.of(try value.checked_add(sign_bit)) }
+fn subset_for(value: Value, sign_bit: u64) -> u64? {
+  if value > u64.max_value() { none } else { u64.of(value + sign_bit) }
+}
 
 // Maps the word's bit at position to the value's bit of that number.
 fn add_bit(edit runs: List<Run>, position: BitNumber, number: BitNumber) {
@@ -278,6 +286,57 @@ internal fn Field.allows(self, word: u64) -> Bool {
   claim result == not is_listed(@get(word), @ruled_out())
 
   not @rules_out(@get(word))
+}
+
+// Whether each value that this field rules out is ruled out by one of the others too. It only goes
+// by those that read the same bits in the same way, whatever their letters are.
+internal fn Field.is_implied_by(self, others: [Frozen<Field>]) -> Bool {
+  claim every word: u64 {
+    if result and not @allows(word) { is_refused(word, others) }
+  }
+
+  list = @list else return true
+  list.excluded.merged.all(range => @is_ruled_out_by(range, others))
+}
+
+// The others may share the range out between them, in any number of pieces.
+fn Field.is_ruled_out_by(self, range: ValueRange, others: [Frozen<Field>]) -> Bool {
+  claim every word: u64 {
+    if result and range.low <= @get(word) <= range.high { is_refused(word, others) }
+  }
+
+  prove every word: u64 { @stores(@get(word)) } by { word_has_a_storable_value(self, word) }
+  var value = range.low
+  while value <= range.high {
+    decreases range.high - value
+    invariant every word: u64 {
+      if range.low <= @get(word) < value { is_refused(word, others) }
+    }
+
+    end = @end_of_piece(value, others) else return false
+    value = value_above(end, @value_mask, @sign_bit) else return true
+  }
+
+  true
+}
+
+// The end of a range that has the value, and that one of the others rules out for this field.
+fn Field.end_of_piece(self, value: Value, others: [Frozen<Field>]) -> Value? {
+  claim if result is some(end) { value <= end }
+  claim if result is some(end) {
+    @stores(end) and every word: u64 {
+      if value <= @get(word) <= end { is_refused(word, others) }
+    }
+  }
+
+  for other in others {
+    if other.mask != @mask or other.sign_bit != @sign_bit or other.runs != @runs { continue }
+    if other.list is some(list) and list.excluded.range_with(value) is some(piece) {
+      return piece.high
+    }
+  }
+
+  none
 }
 
 // What a field's list says of all the words in a region. If it's too soon to tell, this has the
@@ -388,6 +447,10 @@ fn highest_bit(bits: u64) -> u64 {
 }
 
 // The claims above are written in these terms.
+
+internal spec fn is_refused(word: u64, fields: [Frozen<Field>]) -> Bool {
+  any each in fields { not each.allows(word) }
+}
 
 // The two differ in their lists at most.
 internal spec fn Field.reads_like(self, other: Field) -> Bool {

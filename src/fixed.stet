@@ -17,6 +17,9 @@ pub fn Fixed.wins_over(self, other: Fixed) -> Bool {
 // Whether some word matches both.
 pub fn Fixed.meets(self, other: Fixed) -> Bool { (@bits ^ other.bits) & @mask & other.mask == 0 }
 
+// Whether every word that matches other matches this too.
+pub fn Fixed.includes(self, other: Fixed) -> Bool { @mask & ~other.mask == 0 and @meets(other) }
+
 // The words that match both, or none if there aren't any.
 pub fn Fixed.intersection(self, other: Fixed) -> Fixed? {
   if @meets(other) { Fixed { mask: @mask | other.mask, bits: @bits | other.bits } } else { none }

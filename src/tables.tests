@@ -129,6 +129,17 @@ test "a special case only resolves an overlap on the words that it really matche
   expect resolved.overlaps() == [] and resolved.lookup(0b1111) == 1
 }
 
+test "a special case that nearly repeats the two rows' lists leaves a word" {
+  general = ["1xaaa; a != 1, 7", "x1bbb; b != 2, 4"]
+  expect table_of(general + ["11ccc; c != 1:2, 4, 7"]).overlaps() == []
+  expect table_of(general + ["11ccc; c != 1:4"]).overlaps()
+    == [Overlap { first: 0, second: 1, word: 0b11_011 }]
+
+  // The same numbers, in a field that's read in another way, are other words.
+  expect table_of(["1xaaa; a != 1", "x1xxx", "11ccc; c = [0:2]; c != 1"]).overlaps()
+    == [Overlap { first: 0, second: 1, word: 0b11_100 }]
+}
+
 test "ranges of 64 bits are kept apart, or meet at one word" {
   whole = "a".repeat(64)
   expect table_of(["{whole}; a != 1:0xFFFFFFFFFFFFFFFF", "{whole}; a != 0"]).overlaps() == []
