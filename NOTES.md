@@ -24,6 +24,7 @@ None.
 - Special cases may together resolve an overlap, even that of a row that's listed twice, but each only on the words that it really matches.
 - The search for overlaps is exact, and has no limit of its own. Wide ranges, and lists in many fields at once, have to be quick.
 - In an address map, a special case for each page costs the search about as much as any other row.
+- A row of small fields with lists, and one that allows a range of a wide number, are quick to check in either order, however the number's bits are arranged.
 - The ranking goes by how many bits a pattern fixes, and rows that fix as many keep the table's order.
 - Overlaps are listed by their first row and then their second, and `first` is always the earlier row.
 - Of two patterns with the same digits, neither wins, even if their fields or lists differ.

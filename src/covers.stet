@@ -39,7 +39,45 @@ internal fn uncovered_word(region: Cover, covers: [Cover]) -> u64? {
 
   // Where one cover is enough, the search would still work through all the others' lists.
   if covers.any(cover => cover.repeats(region)) { return none }
-  if region.search(covers, none) is :uncovered(word) { word } else { none }
+
+  // The plans take turns, with more steps each time, so it costs a few times what the better one
+  // would alone. Most searches end in the first turn.
+  var steps = region.steps_for(covers.size + 1).saturating_mul(64)
+  while 0 < steps < Int.max_value() / 16 {
+    decreases Int.max_value() - steps
+
+    for plan in Plan.all {
+      match region.search(covers, plan, steps) {
+        :uncovered(word) => return word
+        :covered(_) => return none
+        :unfinished => {}
+      }
+    }
+
+    steps *= 16
+  }
+
+  // The region has no lists, so that the plans are the same, or else there are too many steps to
+  // count.
+  if region.search(covers, :covers_first, none) is :uncovered(word) { word } else { none }
+}
+
+// Which lists a search settles first. Each plan takes minutes on some tables where the other is
+// quick.
+// - covers_first takes the covers' lists, and then the region's own as they come. That suits covers
+//   which share the words out between them.
+// - widest_first takes the region's own lists, from the widest field down. A range of a wide field
+//   comes to a few settings of its bits, and in each of those the narrow fields are independent.
+type Plan = covers_first | widest_first
+
+// The region's lists, in the order that the plan takes them.
+fn Plan.arrange(self, lists: [Listed]) -> List<Listed> {
+  claim every word: u64 { are_allowed(word, result) == are_allowed(word, lists) }
+
+  if self is :covers_first { return lists }
+
+  // If the fields are all as wide, this gives the second row a turn at going first.
+  lists.reversed().sorted_by(each => -each.mask.count_ones())
 }
 
 // Whether this has no digit that other lacks, and rules out no value of a field that other allows.
@@ -59,7 +97,7 @@ internal fn Cover.is_soon_found_empty(self, rows: Size) -> Bool {
   }
 
   steps = @steps_for(rows)
-  steps > 0 and @search([], steps) is :covered(_)
+  steps > 0 and @search([], :widest_first, steps) is :covered(_)
 }
 
 // A step for each range in the lists, that many times over.
@@ -73,7 +111,7 @@ fn Cover.steps_for(self, times: Size) -> Int {
 }
 
 // Looks for a word that matches this and none of the covers, for at most that many steps if given.
-fn Cover.search(self, covers: [Cover], steps: Int?) -> Finding {
+fn Cover.search(self, covers: [Cover], plan: Plan, steps: Int?) -> Finding {
   claim if result is :uncovered(word) { @matches(word) and not is_covered(word, covers) }
   claim every word: u64 {
     if result is :covered(_) and @matches(word) { is_covered(word, covers) }
@@ -82,7 +120,8 @@ fn Cover.search(self, covers: [Cover], steps: Int?) -> Finding {
   claim if steps is none { result is not :unfinished }
 
   var learned = List<Cover>(), steps_left = steps
-  goal = Goal { required: @lists, covers }
+  required = plan.arrange(@lists)
+  goal = Goal { required, covers, plan }
   found = goal.search(@digits, covers, edit learned, edit steps_left)
   if found is :covered(reason) {
     prove every word: u64 {
@@ -96,7 +135,7 @@ fn Cover.search(self, covers: [Cover], steps: Int?) -> Finding {
 }
 
 // It's met by a word that the required fields allow, and that none of the covers matches.
-data Goal { required: [Listed], covers: [Cover] }
+data Goal { required: [Listed], covers: [Cover], plan: Plan }
 
 // A word that meets the goal, or else a reason why the region has none: a cover that includes the
 // whole region, and has no such word either. A search that runs out of steps is unfinished.
@@ -136,7 +175,7 @@ fn Goal.search(
   touching = nearby.filter(cover => cover.may_meet(region))
   proof filtering_loses_nothing(self, nearby, touching, region)
   if touching.first_where(cover => cover.includes(region)) is some(whole) { return :covered(whole) }
-  split = next_split(region, @required, touching, focus) else {
+  split = next_split(region, @required, touching, focus, @plan) else {
     proof settled_region_meets_goal(self, touching, region)
     return :uncovered(region.bits)
   }
@@ -172,7 +211,13 @@ fn Goal.search(
 data Split { open: u64, focus: u64, toward: u64 = 0 } where open != 0
 
 // Returns none if there's nothing left to decide. The choice only affects the speed.
-fn next_split(region: Fixed, required: [Listed], touching: [Cover], focus: u64) -> Split? {
+fn next_split(
+  region: Fixed,
+  required: [Listed],
+  touching: [Cover],
+  focus: u64,
+  plan: Plan,
+) -> Split? {
   claim if result is some(split) { split.open & region.mask == 0 }
   claim if result is none and touching.is_empty() { are_settled(required, region) }
   claim if result is none and not touching.is_empty() {
@@ -180,6 +225,8 @@ fn next_split(region: Fixed, required: [Listed], touching: [Cover], focus: u64) 
       cover.digits.mask & ~region.mask == 0 and are_settled(cover.lists, region)
     }
   }
+
+  if plan is :widest_first and split_of(region, required) is some(split) { return split }
 
   // What's learned is only of use for fields that are finished, so it takes one at a time.
   if focus != 0 {

@@ -89,3 +89,23 @@ test "a list of 2,000 values is searched once" {
   word = try contested_word(["1x{fields}", "x1{fields}", "11{fields}, 5"])
   expect parse("11{fields}").fields[0].get(word) == 5
 }
+
+// Fifteen scattered fields, which each have an even number of ones, or all but the first.
+fn parity_checks(edit rng: random.Rng, is_first_odd: Bool) -> Text {
+  (even, odd) = ("0, 3, 5, 6, 9, 10, 12, 15", "1, 2, 4, 7, 8, 11, 13, 14")
+  var text = layout(edit rng, 15, 4, true) + listing(0, if is_first_odd { even } else { odd })
+  for field in 1..15 { text.add(listing(field, odd)) }
+  text
+}
+
+// No word has both an even and an odd number of ones, but it takes a search a long time to see
+// that.
+test "two rows that are a puzzle aren't solved if special cases leave them no word anyway" {
+  var rng = random.new(1)
+  general: List<Text> = [
+    "1xx{parity_checks(edit rng, false)}",
+    "x1x{parity_checks(edit rng, true)}",
+  ]
+  special = each("11x", "110 111").words().map(start => start.pad_end(63, 'x'))
+  expect contested_word(general + special) is none
+}
