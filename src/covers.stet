@@ -42,7 +42,7 @@ internal fn uncovered_word(region: Cover, covers: [Cover]) -> u64? {
 
   // The plans take turns, with more steps each time, so it costs a few times what the better one
   // would alone. Most searches end in the first turn.
-  var steps = region.steps_for(covers.size + 1).saturating_mul(64)
+  var steps = region.range_count().saturating_mul(64).saturating_mul(covers.size + 1)
   while 0 < steps < Int.max_value() / 16 {
     decreases Int.max_value() - steps
 
@@ -89,25 +89,26 @@ fn Cover.repeats(self, other: Cover) -> Bool {
   @digits.includes(other.digits) and @lists.all(each => each.is_implied_by(other.lists))
 }
 
-// Whether a short search shows that no word matches. It gives up after about as much work as it
-// would take to compare the lists with those of that many other rows.
-internal fn Cover.is_soon_found_empty(self, rows: Size) -> Bool {
+// Whether a search of at most that many steps shows that no word matches.
+internal fn Cover.is_found_empty(self, steps: Int) -> Bool {
   claim every word: u64 {
     if result { not @matches(word) }
   }
 
-  steps = @steps_for(rows)
-  steps > 0 and @search([], :widest_first, steps) is :covered(_)
+  steps > 0 and not @lists.is_empty() and @search([], :widest_first, steps) is :covered(_)
 }
 
-// A step for each range in the lists, that many times over.
-fn Cover.steps_for(self, times: Size) -> Int {
-  var steps = 0
-  for each in @lists {
-    steps = steps.saturating_add(each.ruled_out().size.saturating_mul(times))
-  }
-
+// About what it costs to go through the covers once: a step for each, and one for each range.
+internal fn steps_to_read(covers: [Cover]) -> Int {
+  var steps: Int = covers.size
+  for cover in covers { steps = steps.saturating_add(cover.range_count()) }
   steps
+}
+
+fn Cover.range_count(self) -> Int {
+  var count = 0
+  for each in @lists { count = count.saturating_add(each.ruled_out().size) }
+  count
 }
 
 // Looks for a word that matches this and none of the covers, for at most that many steps if given.

@@ -1,7 +1,7 @@
 // A table of patterns, which decides between those that match the same word. A pattern is known by
 // its row, which is its position in the list that the table was made from.
 
-import ./covers { Cover, uncovered_word }
+import ./covers { Cover, steps_to_read, uncovered_word }
 import ./fixed { Fixed }
 import ./index { Index }
 import ./pattern { Pattern, Width }
@@ -207,6 +207,7 @@ pub fn Table.overlaps(self) -> List<Overlap> {
   var found = List<Overlap>()
   for first in 0..rows.size {
     special_cases = special_cases_of(digits[first], digits, rows)
+    steps = steps_to_read(special_cases)
     for second in first + 1..rows.size {
       invariant every each in found { @is_unresolved(each.first, each.second, each.word) }
       invariant every done in 0..first { @has_reported(found, done, rows.size) }
@@ -229,7 +230,7 @@ pub fn Table.overlaps(self) -> List<Overlap> {
         continue
       }
 
-      if contested_word(rows[first], rows[second], special_cases) is some(word) {
+      if contested_word(rows[first], rows[second], special_cases, steps) is some(word) {
         found.push(Overlap { first, second, word })
       }
     }
@@ -252,8 +253,9 @@ fn special_cases_of(general: Fixed, digits: [Fixed], rows: [Cover]) -> List<Cove
 }
 
 // Returns a word that a and b both match, unless one of them wins, or each word that they share is
-// matched by one of the others that wins over both.
-fn contested_word(a: Cover, b: Cover, others: [Cover]) -> u64? {
+// matched by one of the others that wins over both. steps is what it costs to go through the
+// others, and only affects the speed.
+fn contested_word(a: Cover, b: Cover, others: [Cover], steps: Int) -> u64? {
   claim if result is some(word) { is_contested(a, b, others, word) }
   claim if result is none {
     every word: u64 { not is_contested(a, b, others, word) }
@@ -269,7 +271,7 @@ fn contested_word(a: Cover, b: Cover, others: [Cover]) -> u64? {
   // In an address map, nearly every pair is kept apart by its own lists, and going through the
   // others would take far longer. The look is short, since two rows alone can be a puzzle that a
   // special case saves us from solving.
-  if common.is_soon_found_empty(others.size) { return none }
+  if common.is_found_empty(steps) { return none }
   uncovered_word(common, others.filter(other => other.wins_over(a) and other.wins_over(b)))
 }
 
