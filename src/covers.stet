@@ -15,6 +15,12 @@ internal type Listed = Frozen<Field>
 // The words that have the digits, and that each of the fields allows.
 internal data Cover { digits: Fixed, lists: List<Listed> }
 
+internal fn Cover.matches(self, word: u64) -> Bool {
+  claim result == (@digits.matches(word) and are_allowed(word, @lists))
+
+  @digits.matches(word) and @lists.all(each => each.allows(word))
+}
+
 // Only the digits decide.
 internal fn Cover.wins_over(self, other: Cover) -> Bool { @digits.wins_over(other.digits) }
 
@@ -89,13 +95,14 @@ fn Cover.repeats(self, other: Cover) -> Bool {
   @digits.includes(other.digits) and @lists.all(each => each.is_implied_by(other.lists))
 }
 
-// Whether a search of at most that many steps shows that no word matches.
-internal fn Cover.is_found_empty(self, steps: Int) -> Bool {
+// Looks for a word that matches, for at most that many steps. With no lists, it isn't worth a look.
+internal fn Cover.glance(self, steps: Int) -> Finding {
+  claim if result is :uncovered(word) { @matches(word) }
   claim every word: u64 {
-    if result { not @matches(word) }
+    if result is :covered(_) { not @matches(word) }
   }
 
-  steps > 0 and not @lists.is_empty() and @search([], :widest_first, steps) is :covered(_)
+  if steps == 0 or @lists.is_empty() { :unfinished } else { @search([], :widest_first, steps) }
 }
 
 // About what it costs to go through the covers once: a step for each, and one for each range.
@@ -140,7 +147,7 @@ data Goal { required: [Listed], covers: [Cover], plan: Plan }
 
 // A word that meets the goal, or else a reason why the region has none: a cover that includes the
 // whole region, and has no such word either. A search that runs out of steps is unfinished.
-type Finding = uncovered(u64) | covered(Cover) | unfinished
+internal type Finding = uncovered(u64) | covered(Cover) | unfinished
 
 // This is fixed.search, except that it keeps the reasons that rest on a list. They hold for all the
 // values that the list allows, so the other fields aren't searched again for each stretch of those.
@@ -307,10 +314,6 @@ fn Cover.includes(self, region: Fixed) -> Bool {
 }
 
 // The claims above are written in these terms.
-
-internal spec fn Cover.matches(self, word: u64) -> Bool {
-  @digits.matches(word) and are_allowed(word, @lists)
-}
 
 internal spec fn are_allowed(word: u64, lists: [Listed]) -> Bool {
   every each in lists { each.allows(word) }

@@ -271,8 +271,11 @@ fn contested_word(a: Cover, b: Cover, others: [Cover], steps: Int) -> u64? {
   // In an address map, nearly every pair is kept apart by its own lists, and going through the
   // others would take far longer. The look is short, since two rows alone can be a puzzle that a
   // special case saves us from solving.
-  if common.is_found_empty(steps) { return none }
-  uncovered_word(common, others.filter(other => other.wins_over(a) and other.wins_over(b)))
+  shared = common.glance(steps)
+  if shared is :covered(_) { return none }
+  winners = others.filter(other => other.wins_over(a) and other.wins_over(b))
+  if shared is :uncovered(word) and not winners.any(each => each.matches(word)) { return word }
+  uncovered_word(common, winners)
 }
 
 // The claims above are written in these terms.
