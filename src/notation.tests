@@ -126,3 +126,21 @@ test "a number that's misspelled, or too large for any field, is pointed to" {
 expect parse(
   "aa; a {each("! = 1", "!= 0X1", "!= 0B1", "!= 0b12", "!= 0_1", "!= 1 2", "!= 0:1:2")}"
 ) fails ParseError { .. }
+
+test "a pasted space may stand wherever a plain one may, and nowhere else" {
+  space = each(" ", "\u{a0}", "\u{2009}", "\u{202f}", "\u{b}")
+  text = "aaaa; a = signed; a != -8, 7; "
+  pasted = parse(text.replace(" ", space))
+  expect pasted == parse(text) and pasted.fields.size == 1
+  expect pasted.fields[0].is_signed()
+    and (pasted.fields[0].min(), pasted.fields[0].max()) == (-7, 6)
+  expect complaint("aaaa; a != 1 2".replace(" ", space)) == "14: expected the end"
+  expect complaint("aaaa; a ! = 1".replace(" ", space)) == "9: expected `=`"
+}
+
+test "a zero-width space isn't white space" {
+  expect complaint("aa\u{200b}aa") == "3: expected 0, 1 or a letter from a to z or A to Z"
+  expect complaint("aaaa;\u{200b}a = signed")
+    == "6: expected the letter of one of the pattern's fields"
+  expect complaint("aaaa; a = signed\u{200b}") == "17: expected the end"
+}
