@@ -1,7 +1,19 @@
 // The rules of NOTES.md that span several calls, stated with just what a user can call. This file
 // is only here for its proofs.
 
-import ./bitpattern { Table }
+import ./bitpattern { Table, parse }
+
+// The two texts have the same characters, but for which white space stands at each place.
+spec fn differ_only_in_spaces(a: [Char], b: [Char]) -> Bool {
+  a.size == b.size
+    and every at in 0..a.size { a[at] == b[at] or a[at].is_space() and b[at].is_space() }
+}
+
+// The texts can be swapped, so if either is accepted then both are.
+pub proof fn any_white_space_is_as_good_as_another(a: Str, b: Str) {
+  require differ_only_in_spaces(a.chars.remaining(), b.chars.remaining())
+  claim if parse(a) returns first { parse(b) returns second and second == first }
+}
 
 pub proof fn every_overlap_has_a_word_that_both_match(rows: Table) {
   claim every overlap in rows.overlaps() {

@@ -2,6 +2,7 @@
 
 import bitpattern { FieldValues, Value }
 import random
+import unicode
 
 pub const letters = "abcdefghijklmnopqrstuvwyzABCDEFGHIJKLMNOPQRSTUVWXYZ"
 
@@ -43,14 +44,14 @@ pub fn random_model_of(edit rng: random.Rng, symbols: [Char]) -> Model {
 
   rng.shuffle(edit declarations)
   if rng.below(4) == 0 { declarations.push(spaced(edit rng, [";"], blanks)) }
-  bits = spaced(edit rng, symbols.map(symbol => "{symbol}"), blanks + "___\u{b}\u{a0}\u{3000}")
+  bits = spaced(edit rng, symbols.map(symbol => "{symbol}"), blanks + "________")
   Model { symbols, layouts, text: bits + declarations.join("") }
 }
 
 // Gives most of the fields a list, anywhere among the declarations. None of them rules out spared.
 pub fn Model.with_lists(self, edit rng: random.Rng, spared: u64) -> Model {
   var parts: List<Text> = @text.split(';').map(part => "{part}"), lists = Map<Char, List<Ends>>()
-  last = if parts[parts.size - 1].trim().is_empty() { parts.size - 1 } else { parts.size }
+  last = if unicode.trim(parts[parts.size - 1]).is_empty() { parts.size - 1 } else { parts.size }
   for name, _ in @layouts {
     var tokens: List<Text> = ["{name}"], ranges = List<Ends>()
     for _ in 0..rng.below(6) {
@@ -77,7 +78,11 @@ fn spelled(edit rng: random.Rng, value: Value) -> Text {
   sign + prefix + if rng.below(2) == 0 { digits } else { digits.upper_ascii() }
 }
 
-const blanks = "    \t\r\n\u{c}"
+// All of Unicode's white space.
+pub const spaces = " \t\n\u{b}\u{c}\r\u{85}\u{a0}\u{1680}\u{2028}\u{2029}\u{202f}\u{205f}\u{3000}"
+  + "\u{2000}\u{2001}\u{2002}\u{2003}\u{2004}\u{2005}\u{2006}\u{2007}\u{2008}\u{2009}\u{200a}"
+
+const blanks = "        \n\n" + spaces
 
 // Some patterns have one long field, and others have dozens of short ones.
 fn random_symbols(edit rng: random.Rng, width: Int) -> List<Char> {

@@ -1,8 +1,9 @@
 // Compares parse with a reader that splits the text at its punctuation, on good texts and bad ones.
 
-import bitpattern { ParseError, Value, parse }
+import bitpattern { ParseError, Pattern, Value, parse }
 import random
-import ./model { Ends, Layout, Model, left_to_right, letters, random_model }
+import unicode { trim }
+import ./model { Ends, Layout, Model, left_to_right, letters, random_model, spaces }
 
 // Returns none if the text isn't a pattern.
 fn read_model(text: Str) -> Model? {
@@ -18,11 +19,11 @@ fn read_model(text: Str) -> Model? {
     layouts[name] = Layout { is_signed: false, order: left_to_right(size) }
   }
 
-  if parts.last()?.trim() == "" { _ = parts.pop() }
+  if parts.last() is some(last) and trim(last) == "" { _ = parts.pop() }
   var declared = Set<Char>(), lists = Map<Char, List<Ends>>()
   for declaration in parts {
     [left, right] = declaration.split('=').list() else return none
-    [name] = left.trim_suffix("!").trim().char_list() else return none
+    [name] = trim(left.trim_suffix("!")).char_list() else return none
     if not layouts.has(name) { return none }
     if left.ends_with("!") {
       if lists.has(name) { return none }
@@ -32,7 +33,7 @@ fn read_model(text: Str) -> Model? {
 
     if declared.has(name) { return none }
     declared.add(name)
-    layouts[name] = try read_layout(right.trim(), layouts[name].order.size)
+    layouts[name] = try read_layout(trim(right), layouts[name].order.size)
   }
 
   if not lists.all((name, list) => suits(list, layouts[name])) { return none }
@@ -43,7 +44,7 @@ fn read_list(text: Str) -> List<Ends>? {
   var list = List<Ends>()
   for item in text.split(',') {
     (from, to) = item.cut(':')
-    (first, last) = (try read_value(from.trim()), try read_value((to else from).trim()))
+    (first, last) = (try read_value(trim(from)), try read_value(trim(to else from)))
     list.push((min(first, last), max(first, last)))
   }
 
@@ -92,7 +93,7 @@ fn read_layout(text: Str, size: Int) -> Layout? {
     return Layout { is_signed: true, order: left_to_right(size) }
   }
 
-  opened = try text.trim_prefix("signed").trim().strip_prefix("[")
+  opened = try trim(text.trim_prefix("signed")).strip_prefix("[")
   var order = List<Int>()
   for range in (try opened.strip_suffix("]")).split('|') {
     (from, to) = range.cut(':')
@@ -110,7 +111,7 @@ fn read_layout(text: Str, size: Int) -> Layout? {
 }
 
 fn read_number(text: Str) -> Int? {
-  number = try text.trim().bytes.parse_digits(10)
+  number = try trim(text).bytes.parse_digits(10)
   if number < 64 { number } else { none }
 }
 
@@ -236,7 +237,7 @@ test "a stray character is pointed to, or else the word that it breaks" (seed: u
   text = random_model(edit rng, width).text
   for at in 0..=text.size {
     if text.slice(0, at) is none { continue }
-    begun = text[..at].cut_last('=').1?.trim_start() else ""
+    begun = unicode.split_prefix_where(text[..at].cut_last('=').1 else "", c => c.is_space()).1
     breaks_word = begun != "signed" and "signed".starts_with(begun)
     place = if breaks_word { at - begun.size } else { at }
     check_place(text[..place], text[place..at] + "?" + text[at..])
@@ -258,6 +259,7 @@ test "each character is a digit, a letter or grouping, or is refused" {
   for code in 0..=0x3000 {
     symbol = try Char.of(u32(code))
     check_reading("1{symbol}0")
+    check_reading("a;{symbol}a = signed")
     if code < 256 { check_reading("ab{symbol}; {symbol} = signed") }
   }
 
@@ -280,7 +282,33 @@ test "each short run of a list's tokens is read as the model reads it" {
   check_endings(start, ["; b !=", "; b = signed", ",", ":", "-", " ", "0", "1", "b", "x"], 4)
 }
 
-test "a declaration's tokens may be separated by ASCII white space alone" {
-  expect parse("a;{each(" ", "\t", "\r", "\n", "\u{c}")}a=signed") == parse("a;a=signed")
-  expect parse("a;{each("_", "\u{b}", "\u{a0}")}a=signed") fails ParseError { offset: 2, .. }
+test "a declaration's tokens may be separated by any white space, but not by an underscore" {
+  for space in spaces.chars { expect parse("a;{space}a=signed") == parse("a;a=signed") }
+  expect parse("a;_a=signed") fails ParseError { offset: 2, .. }
+}
+
+// Where a text is refused, this has the message and how many characters come before the place.
+fn outcome(text: Str) -> (Pattern?, Text, Int) {
+  pattern = parse(text) catch problem {
+    return (none, problem.message, text[..problem.offset].char_count())
+  }
+
+  (pattern, "", 0)
+}
+
+test "putting one kind of white space for another changes nothing, in a good text or a damaged one" (
+  seed: u64,
+) {
+  var rng = random.new(seed)
+  width = [1, 2, 4, 8, 64][rng.below(5)]
+  good = random_listed_model(edit rng, width).text
+  choices = spaces.char_list()
+  for text in [good] + List.filled_by(10, _ => damaged(edit rng, good)) {
+    var respaced = ""
+    for symbol in text.chars {
+      respaced.push_char(if symbol.is_space() { choices[rng.below(choices.size)] } else { symbol })
+    }
+
+    expect outcome(respaced) == outcome(text)
+  }
 }
