@@ -17,6 +17,7 @@ None.
 11. In a word from `pack_partial`, each field that I gave has my value, and each field that I left out is 0.
 12. If I give every field, `pack` and `pack_partial` give the same word or the same refusal.
 13. If one special case resolves an overlap by itself, by repeating the two rows' fields and lists, the other special cases don't make that overlap slow to check.
+14. Putting one kind of white space for another never changes a pattern, or whether it's accepted.
 
 ## Other rules
 - A field's sign, order and list are declared after the bits.
@@ -36,7 +37,7 @@ None.
 - A table may be empty, and then matches nothing.
 - The digits 2 to 9 are refused among a pattern's bits.
 - A text that starts with `0b` or `0x`, or has a stray word among its bits, is read as bits, since `0b10` and `0x1x` are fair patterns.
-- Any Unicode white space may group the bits. In a declaration, only a space, tab, line feed, carriage return or form feed may separate the parts, and none is needed.
+- Any Unicode white space may group the bits, or separate the parts of a declaration, where none is needed. An underscore only groups the bits, and U+200B isn't white space.
 - A pattern's fields are listed in the order that their letters first appear.
 - A field's sign and order are declared at most once, and so is its list. Its brackets list one bit number from 0 to 63 for each of its letters, with no repeats, and the highest is the sign of a signed field. A last `;` is allowed.
 - `!=` is one part of a declaration, and so is a number with its `-` and its prefix. The prefixes are in lower case. A number may have leading zeros, but no `+` or `_`.

@@ -34,7 +34,7 @@ pub type RuledOut = field.RuledOut
 pub type ParseError = scan.ParseError
 
 // Reads a pattern, highest bit first. 0 and 1 are fixed, x is ignored, and any other letter names a
-// field. Spaces and underscores only group the bits.
+// field. White space and underscores only group the bits.
 //
 // A field is unsigned and read from left to right, unless a declaration after the bits says
 // otherwise, as in "iiii 01ii; i = signed [6|3:1|5:4]". The brackets say which bit of the value
@@ -42,8 +42,8 @@ pub type ParseError = scan.ParseError
 //
 // Another kind of declaration lists values that a field mustn't have, as in "dddd; d != 0, 8:11".
 pub fn parse(text: Str) -> Pattern fails ParseError {
-  claim succeeds == grammar.is_pattern(text)
-  claim if succeeds { grammar.describes(text, result) }
+  claim succeeds == grammar.is_pattern(grammar.spelling(text))
+  claim if succeeds { grammar.describes(grammar.spelling(text), result) }
 
   notation.parse(text)
 }

@@ -1,7 +1,8 @@
 // The rules of NOTES.md that span several calls, stated with just what a user can call. This file
 // is only here for its proofs.
 
-import ./bitpattern { Table, parse }
+import ./bitpattern { ParseError, Table, parse }
+import ./src/grammar
 
 // The two texts have the same characters, but for which white space stands at each place.
 spec fn differ_only_in_spaces(a: [Char], b: [Char]) -> Bool {
@@ -9,10 +10,16 @@ spec fn differ_only_in_spaces(a: [Char], b: [Char]) -> Bool {
     and every at in 0..a.size { a[at] == b[at] or a[at].is_space() and b[at].is_space() }
 }
 
-// The texts can be swapped, so if either is accepted then both are.
 pub proof fn any_white_space_is_as_good_as_another(a: Str, b: Str) {
   require differ_only_in_spaces(a.chars.remaining(), b.chars.remaining())
-  claim if parse(a) returns first { parse(b) returns second and second == first }
+  claim if parse(a) returns first {
+    if parse(b) returns second { second == first }
+  }
+
+  // The texts can be swapped, so neither is refused unless the other is.
+  claim if parse(a) returns _ { not (parse(b) fails ParseError(_)) }
+
+  prove grammar.spelling(a) == grammar.spelling(b)
 }
 
 pub proof fn every_overlap_has_a_word_that_both_match(rows: Table) {

@@ -6,8 +6,17 @@ import ./exclusions { ValueRange }
 import ./field { BitNumber, Field, Value, has_no_repeats, value_of }
 import ./pattern { Pattern }
 
+// The rules below read a text with one byte for each character. Any of Unicode's white space counts
+// as a plain space, and any other character outside ASCII as a question mark, which no rule
+// accepts.
+pub spec fn spelling(text: Str) -> [u8] { text.chars.remaining().map(symbol => byte_for(symbol)) }
+
+pub spec fn byte_for(symbol: Char) -> u8 {
+  if symbol.is_space() { ' ' } else if Int(symbol) <= 127 { u8(Int(symbol)) } else { '?' }
+}
+
 // The texts that parse accepts.
-pub spec fn is_pattern(text: Str) -> Bool {
+pub spec fn is_pattern(text: [u8]) -> Bool {
   symbols = symbols_of(text)
   are_bits(symbols) and declarations(after_bits(text)) is some(all) and every j, declared in all {
     fits(declared, symbols)
@@ -17,7 +26,7 @@ pub spec fn is_pattern(text: Str) -> Bool {
 }
 
 // The pattern is the one that the text spells.
-pub spec fn describes(text: Str, pattern: Pattern) -> Bool {
+pub spec fn describes(text: [u8], pattern: Pattern) -> Bool {
   symbols = symbols_of(text)
   has_bits(pattern, symbols)
     and declarations(after_bits(text)) is some(all)
@@ -100,13 +109,13 @@ pub spec fn positions(symbols: [Char], name: Char) -> [Int] {
 }
 
 // The text from its first semicolon on.
-pub spec fn after_bits(text: Str) -> [u8] { text.bytes[text.cut(';').0.size..] }
+pub spec fn after_bits(text: [u8]) -> [u8] { text[text.cut(';').0.size..] }
 
 // The digit or letter for each bit, from the highest down.
-pub spec fn symbols_of(text: Str) -> [Char] { without_grouping(text.cut(';').0.chars.remaining()) }
+pub spec fn symbols_of(text: [u8]) -> [Char] { without_grouping(text.cut(';').0) }
 
-pub spec fn without_grouping(written: [Char]) -> [Char] {
-  written.filter(symbol => not symbol.is_space() and symbol != '_')
+pub spec fn without_grouping(written: [u8]) -> [Char] {
+  written.filter(byte => byte != ' ' and byte != '_').map(byte => Char(byte))
 }
 
 pub spec fn is_letter(symbol: Char) -> Bool { 'a' <= symbol <= 'z' or 'A' <= symbol <= 'Z' }
@@ -135,7 +144,7 @@ pub spec fn field_names(symbols: [Char]) -> [Char] {
 }
 
 // Each rule below reads the start of a text, and returns what it means and the text that's left, or
-// none if the text doesn't follow the rule. ASCII white space may come before any token.
+// none if the text doesn't follow the rule. Spaces may come before any token.
 //
 //     declarations = { ";" declaration } [ ";" ]
 //     declaration  = letter ( "=" ( "signed" | [ "signed" ] "[" bit_list ) | "!=" value_list )

@@ -34,6 +34,39 @@ fn Item.range(self) -> ValueRange {
 }
 
 pub fn parse(text: Str) -> Pattern fails ParseError {
+  claim succeeds == grammar.is_pattern(grammar.spelling(text))
+  claim if succeeds { grammar.describes(grammar.spelling(text), result) }
+
+  // So the pattern only depends on the text's spelling.
+  claim if succeeds {
+    read_pattern(to_ascii(text)) returns plain and plain == result
+  }
+
+  read_pattern(to_ascii(text)) catch problem {
+    // Each byte that was read stands for one of the text's characters.
+    var input = scan.new(text)
+    for _ in 0..problem.offset { _ = input.next() }
+    fail input.error(problem.message)
+  }
+}
+
+// This alone decides what's white space, so the bits and the declarations can't disagree. Any other
+// character outside ASCII is refused wherever it stands, as a question mark is.
+fn to_ascii(text: Str) -> Text {
+  claim result.bytes == grammar.spelling(text)
+
+  var plain = ""
+  plain.reserve(text.size)
+  for symbol in text.chars {
+    code = Int(symbol)
+    plain.push(if symbol.is_space() { ' ' } else if code < 128 { u8(code) } else { '?' })
+  }
+
+  plain
+}
+
+// The text is ASCII, and its only white space is the plain space.
+fn read_pattern(text: Str) -> Pattern fails ParseError {
   claim succeeds == grammar.is_pattern(text)
   claim if succeeds { grammar.describes(text, result) }
 
@@ -147,27 +180,33 @@ fn check_fit(field: Field, number: Number, input: Scanner) fails ParseError {
 // Returns the digit or letter for each bit, from the highest down. bits is where the text starts,
 // so a position in one is the same in the other.
 fn read_symbols(bits: Str) -> List<Char> fails ParseError {
-  spec written = grammar.without_grouping(bits.chars.remaining())
+  spec written = grammar.without_grouping(bits)
   claim if succeeds { 1 <= result.size <= max_width }
   claim if succeeds { result == written }
   claim succeeds == grammar.are_bits(written)
 
-  var input = scan.new(bits), symbols = List<Char>()
-  while input.peek() is some(symbol) {
-    invariant written == symbols + grammar.without_grouping(input.rest.chars.remaining())
+  input = scan.new(bits)
+  var symbols = List<Char>()
+  for at, byte in bits.bytes {
+    invariant written == symbols + grammar.without_grouping(bits.bytes[at..])
     invariant symbols.is_empty() or grammar.are_bits(symbols)
 
+    symbol = Char(byte)
     if symbol is '0' | '1' | 'x' or is_field_name(symbol) {
-      if symbols.size >= max_width { fail input.error("a pattern has at most {max_width} bits") }
-      symbols.push(symbol)
-    } else if not (symbol.is_space() or symbol == '_') {
-      fail input.error("expected 0, 1 or a letter from a to z or A to Z")
-    }
+      if symbols.size >= max_width {
+        fail input.error_at(at, "a pattern has at most {max_width} bits")
+      }
 
-    _ = input.next()
+      symbols.push(symbol)
+    } else if symbol is not ' ' | '_' {
+      fail input.error_at(at, "expected 0, 1 or a letter from a to z or A to Z")
+    }
   }
 
-  if symbols.is_empty() { fail input.error("a pattern needs at least one bit") }
+  if symbols.is_empty() {
+    fail input.error_at(bits.size, "a pattern needs at least one bit")
+  }
+
   symbols
 }
 
