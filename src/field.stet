@@ -309,6 +309,8 @@ fn Field.is_ruled_out_by(self, range: ValueRange, others: [Frozen<Field>]) -> Bo
   var value = range.low
   while value <= range.high {
     decreases range.high - value
+
+    // The others rule out all of the range that's below value.
     invariant every word: u64 {
       if range.low <= @get(word) < value { is_refused(word, others) }
     }
