@@ -23,7 +23,7 @@ None.
 - A field's sign, order and list are declared after the bits.
 - A word has 64 bits at most, and a table can't mix widths.
 - Special cases may together resolve an overlap, even that of a row that's listed twice, but each only on the words that it really matches.
-- The search for overlaps is exact, and has no limit of its own. Wide ranges, and lists in many fields at once, have to be quick.
+- The search for overlaps is exact, and has no limit of its own. Wide ranges, and lists in many fields at once, have to be quick, except in the puzzles that README.md lists.
 - In an address map, a special case for each page costs the search about as much as any other row.
 - A row of small fields with lists, and one that allows a range of a wide number, are quick to check in either order, however the number's bits are arranged.
 - The ranking goes by how many bits a pattern fixes, and rows that fix as many keep the table's order.

@@ -32,7 +32,7 @@ demo/main.stet is a small RISC-V assembler and disassembler. Build it with `stet
 ## The notation
 A pattern has a symbol for each of its 1 to 64 bits, highest first. `0` and `1` are fixed, and `x` is ignored. Any other letter from a to z or A to Z names a field, so `k`, `K` and `X` are three fields. White space and underscores only group the bits. There's no `0b` or `0x` prefix, so `0b10` is four bits with a field `b`.
 
-A field's letters needn't be together. It's unsigned and read from left to right, unless a declaration after the bits says otherwise. Each declaration starts with `;`. Its brackets say which bit of the value each of the field's letters holds, from left to right.
+A field's letters needn't be together. It's unsigned and read from left to right, unless a declaration after the bits says otherwise. Each declaration starts with `;`. Its brackets say which bit of the value each of the field's letters holds, from left to right. Any of Unicode's white space, such as a no-break space, may stand wherever a plain space may.
 
 | Pattern | Meaning |
 |-|-|
@@ -86,12 +86,16 @@ An overlap is *unresolved* if two patterns match a word, neither wins over the o
 ## Speed
 In bench/main.stet, reading a field takes about 5 ns. A lookup takes about 20 ns among 50 patterns and 100 ns among 1,000, and checking 16,000 patterns for overlaps takes a quarter of a second.
 
-A range costs about the same however wide it is, and lists in many fields add up rather than multiply. Three rows with lists in 15 fields are checked for overlaps in under a millisecond, and 1,026 rows with 13 lists each in a tenth of a second. A lookup among those takes about 300 ns.
+A range costs about the same however wide it is. 1,026 rows with the same 13 lists are checked for overlaps in a tenth of a second, and a lookup among those takes about 300 ns. These are quick too, in any order of the rows:
+- An address map with a special case for each page costs about as much as one with as many plain rows. 4,000 rows take 3 seconds.
+- If one special case resolves an overlap by itself, by repeating the two rows' fields and lists, the other special cases don't make it slow. It may use other letters, join the two lists of a field, or rule out less.
+- A row of small fields with lists, against one that allows a range of a wide number, takes a few milliseconds, however the number's bits are ordered.
 
-Some tables cost `overlaps` much more, so if a stranger writes the table, call it in `tasks.isolated` with limits on CPU and memory:
-- Deciding whether many special cases together cover an overlap is as hard as SAT. Special cases on unrelated flags are cheap, but 258 rows of interlocking parity checks were still running when stopped after 20 seconds.
-- Lists can make such a puzzle too. Of eight tables whose 200 special cases had the same digits and shared the words out by ranges, one took 13 seconds and the rest about a tenth. Rows that each scatter their listed fields over the word in a different way can take seconds or more.
-- Each pair of rows can be an overlap, so 4,000 copies of one pattern give 8 million of them. A pair that only its lists keep apart needs a search too, so 8,000 rows that each allow one range of a 32-bit field take 18 seconds.
+`overlaps` is exact and has no limit of its own, and some tables are real puzzles. Whoever wrote the table, if it could be one of these kinds, call `overlaps` in `tasks.isolated` with limits on CPU and memory:
+- **Many special cases that cover an overlap together.** Deciding that is as hard as SAT. Special cases on unrelated flags are cheap, but 258 rows of interlocking parity checks were still running when stopped after 20 seconds.
+- **Special cases with lists in many fields, when none of them resolves the overlap by repeating the two rows.** A handful of rows can take minutes, even with short lists. It's likeliest if their fields differ in size or order, but a dozen or more with the same fields can do it too, as can hundreds that share the words out by ranges.
+- **Two rows that cut the word into many listed fields in different ways,** above all if the fields are scattered. Two rows of 15 parity checks were still running after 20 seconds.
+- **Thousands of rows that their digits don't keep apart.** Each pair can be an overlap, so 4,000 copies of one pattern give 8 million of them. A pair that only its lists keep apart needs a search too, so 8,000 rows that each allow one range of a 32-bit field take 18 seconds. A pair that does share words also goes through the special cases.
 
 ## What's proved
 Of a pattern's text:
@@ -99,6 +103,7 @@ Of a pattern's text:
 - The pattern has the width, the digits and the fields that the text shows, with the fields in the order that their letters first appear.
 - In any word, a field's value is made of the bits under its letter, in the order and with the sign that the text gives it.
 - Each field has the list that the text gives it, in the order written. A list is refused if the bits can't hold one of its numbers, or if it leaves no value.
+- Putting one kind of white space for another never changes the pattern, or whether the text is accepted.
 
 Of values:
 - Packing values with `pack` and unpacking the word gives the same values. So a value that doesn't fit is refused, and never cut short.
@@ -127,12 +132,12 @@ Of every call:
 ## Where the proofs stop
 - "The notation" means src/grammar.stet, which restates this page's rules for the prover. That the two agree is only tested.
 - A call can still run out of memory, or of a stack that's too small. The two recursions, both in `overlaps`, are proved to be at most 65 calls deep.
-- Nothing says how soon a call ends, and `overlaps` can take minutes even on a small table (see Speed and REVIEWS.md).
+- Nothing says how soon a call ends, and `overlaps` can take minutes even on a small table (see Speed).
 - A few indexes and ranges are still checked at run time, though they're proved to pass.
 - The proofs assume what Stet's libraries claim of themselves, such as that a sort is stable.
 
 ## What's only tested
 - That the notation is the one described here. Tests compare `parse` with a separate plain reader on random, damaged and odd texts, with a model that moves one bit at a time, and with RISC-V words from LLVM's assembler.
 - The wording of each failure, where a `ParseError` points, and which fault `pack` or `pack_partial` reports if there are several.
-- That special cases on unrelated flags, wide ranges, long lists and lists in many fields don't slow `overlaps` down. In the timed tests of lists, a table's special cases all have the same fields. If their fields differ in size, five rows can take minutes, which is a known bug (see REVIEWS.md).
+- All that's said of speed. Tests with a limit on their steps try unrelated flags, wide ranges, long lists, lists in many fields, a special case that repeats two rows, and small fields against a wide number. A script times address maps.
 - That the example above runs, and that adding the package warns of no panic or endless loop.

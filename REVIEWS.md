@@ -1,4 +1,5 @@
 # Reviews
+The four bugs below have been fixed, and the owner has settled the three questions. README.md and NOTES.md say what holds today.
 
 ## 2027-01-09, at a0116f6
 One bug: `overlaps` takes minutes on some tables of five rows. I saw no wrong answer and no panic.
