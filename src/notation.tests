@@ -144,3 +144,22 @@ test "a zero-width space isn't white space" {
     == "6: expected the letter of one of the pattern's fields"
   expect complaint("aaaa; a = signed\u{200b}") == "17: expected the end"
 }
+
+test "of two faults, one in the notation comes first, and then the leftmost field's" {
+  expect complaint("aa; a != 9; q = signed")
+    == "13: expected the letter of one of the pattern's fields"
+  expect complaint("aabb; b != 9; a = [0]")
+    == "15: the declaration of a lists fewer bits than the field has"
+  expect parse("aabb; b != 9; a != 7") fails ParseError(problem)
+    and "{problem}" == "7 doesn't fit field a, which holds 0 to 3, on line 1, column 20"
+}
+
+test "a field's brackets are checked before its list" {
+  expect complaint("aa; a != 9; a = [0]")
+    == "13: the declaration of a lists fewer bits than the field has"
+}
+
+test "a pasted space counts as one column" {
+  expect complaint("aa\u{a0}bb;\u{3000}b\u{2009}!=\u{202f}4")
+    == "13: 4 doesn't fit field b, which holds 0 to 3"
+}

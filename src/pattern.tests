@@ -92,6 +92,20 @@ test "a list is of values, after the sign and order are applied" {
   expect field.set(0, -3) fails DoesNotFit { field: 'a', value: -3, min: 0, max: 12 }
 }
 
+test "a list may rule out the lowest Int, in a field of just the two highest bits" {
+  top = parse("aa; a = signed [63:62]; a != -0x8000000000000000")
+  expect top.fields[0].min() == -(1 << 62) and top.fields[0].max() == 1 << 62
+  expect top.unpack(0b11) == FieldValues.of_pairs([('a', -(1 << 62))])
+  expect top.unpack(0b01) == FieldValues.of_pairs([('a', 1 << 62)])
+  expect not top.matches(0b10)
+}
+
+test "setting a field leaves the bits above the width alone, even if the word doesn't match" {
+  field = try parse("01dd").field('d')
+  expect field.set(0xF0, 3) == 0xF3
+  expect field.set(0xFFFF_FFFF_FFFF_FFFF, 1) == 0xFFFF_FFFF_FFFF_FFFD
+}
+
 test "a list fixes no bits, even if it leaves one value" {
   single = parse("1aa; a != 0:2")
   expect single.mask == 0b100 and single.bits == 0b100

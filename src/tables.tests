@@ -140,6 +140,29 @@ test "a special case that nearly repeats the two rows' lists leaves a word" {
     == [Overlap { first: 0, second: 1, word: 0b11_100 }]
 }
 
+test "special cases with no lists resolve a row with a list that's there twice" {
+  rows = ["1aa; a != 3", "1aa; a != 3", "10x", "110"]
+  resolved = table_of(rows)
+  expect resolved.overlaps() == []
+  expect resolved.lookup(0b101) == 2 and resolved.lookup(0b110) == 3
+  expect resolved.lookup(0b111) is none and resolved.lookup(0b1101) is none
+  expect table_of(rows[..3]).overlaps() == [Overlap { first: 0, second: 1, word: 0b110 }]
+}
+
+test "two rows may share out a special case's range, around the values that aren't stored" {
+  general = ["1xaaa; a = [3:1]; a != 2, 6", "x1bbb; b = [3:1]; b != 4"]
+  expect table_of(general + ["11ccc; c = [3:1]; c != 2:6"]).overlaps() == []
+  expect table_of(general + ["11ccc; c = [3:1]; c != 2:8"]).overlaps()
+    == [Overlap { first: 0, second: 1, word: 0x1C }]
+}
+
+test "a signed field and an unsigned one may rule out the same word by different numbers" {
+  others = ["x1xxx", "11ccc; c != 7"]
+  expect table_of(["1xaaa; a = signed; a != -1"] + others).overlaps() == []
+  expect table_of(["1xaaa; a = signed; a != 3"] + others).overlaps()
+    == [Overlap { first: 0, second: 1, word: 0x1F }]
+}
+
 test "ranges of 64 bits are kept apart, or meet at one word" {
   whole = "a".repeat(64)
   expect table_of(["{whole}; a != 1:0xFFFFFFFFFFFFFFFF", "{whole}; a != 0"]).overlaps() == []
