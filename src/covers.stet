@@ -9,11 +9,11 @@ part proofs/reasons
 import ./field { Field }
 import ./fixed { BitCount, Fixed }
 
-// A field that has a list. The search passes these around a lot, so they're shared.
-internal type Listed = Frozen<Field>
+// The search passes these around a lot, so they're shared.
+internal type FieldWithList = Frozen<Field>
 
 // The words that have the digits, and that each of the fields allows.
-internal data Cover { digits: Fixed, lists: List<Listed> }
+internal data Cover { digits: Fixed, lists: List<FieldWithList> }
 
 internal fn Cover.matches(self, word: u64) -> Bool {
   claim result == (@digits.matches(word) and are_allowed(word, @lists))
@@ -53,7 +53,7 @@ internal fn uncovered_word(region: Cover, covers: [Cover]) -> u64? {
     decreases Int.max_value() - steps
 
     for plan in Plan.all {
-      match region.search(covers, plan, steps) {
+      match region.search_lists(covers, plan, steps) {
         :uncovered(word) => return word
         :covered(_) => return none
         :unfinished => {}
@@ -65,7 +65,7 @@ internal fn uncovered_word(region: Cover, covers: [Cover]) -> u64? {
 
   // The region has no lists, so that the plans are the same, or else there are too many steps to
   // count.
-  if region.search(covers, :covers_first, none) is :uncovered(word) { word } else { none }
+  if region.search_lists(covers, :covers_first, none) is :uncovered(word) { word } else { none }
 }
 
 // Which lists a search settles first. Each plan takes minutes on some tables where the other is
@@ -77,7 +77,7 @@ internal fn uncovered_word(region: Cover, covers: [Cover]) -> u64? {
 type Plan = covers_first | widest_first
 
 // The region's lists, in the order that the plan takes them.
-fn Plan.arrange(self, lists: [Listed]) -> List<Listed> {
+fn Plan.arrange(self, lists: [FieldWithList]) -> List<FieldWithList> {
   claim every word: u64 { are_allowed(word, result) == are_allowed(word, lists) }
 
   if self is :covers_first { return lists }
@@ -102,7 +102,11 @@ internal fn Cover.glance(self, steps: Int) -> Finding {
     if result is :covered(_) { not @matches(word) }
   }
 
-  if steps == 0 or @lists.is_empty() { :unfinished } else { @search([], :widest_first, steps) }
+  if steps == 0 or @lists.is_empty() {
+    :unfinished
+  } else {
+    @search_lists([], :widest_first, steps)
+  }
 }
 
 // About what it costs to go through the covers once: a step for each, and one for each range.
@@ -119,7 +123,7 @@ fn Cover.range_count(self) -> Int {
 }
 
 // Looks for a word that matches this and none of the covers, for at most that many steps if given.
-fn Cover.search(self, covers: [Cover], plan: Plan, steps: Int?) -> Finding {
+fn Cover.search_lists(self, covers: [Cover], plan: Plan, steps: Int?) -> Finding {
   claim if result is :uncovered(word) { @matches(word) and not is_covered(word, covers) }
   claim every word: u64 {
     if result is :covered(_) and @matches(word) { is_covered(word, covers) }
@@ -130,7 +134,7 @@ fn Cover.search(self, covers: [Cover], plan: Plan, steps: Int?) -> Finding {
   var learned = List<Cover>(), steps_left = steps
   required = plan.arrange(@lists)
   goal = Goal { required, covers, plan }
-  found = goal.search(@digits, covers, edit learned, edit steps_left)
+  found = goal.explore(@digits, covers, edit learned, edit steps_left)
   if found is :covered(reason) {
     prove every word: u64 {
       if @matches(word) { reason.matches(word) }
@@ -143,17 +147,20 @@ fn Cover.search(self, covers: [Cover], plan: Plan, steps: Int?) -> Finding {
 }
 
 // It's met by a word that the required fields allow, and that none of the covers matches.
-data Goal { required: [Listed], covers: [Cover], plan: Plan }
+data Goal { required: [FieldWithList], covers: [Cover], plan: Plan }
 
 // A word that meets the goal, or else a reason why the region has none: a cover that includes the
 // whole region, and has no such word either. A search that runs out of steps is unfinished.
 internal type Finding = uncovered(u64) | covered(Cover) | unfinished
 
-// This is fixed.search, except that it keeps the reasons that rest on a list. They hold for all the
-// values that the list allows, so the other fields aren't searched again for each stretch of those.
+// Splits the region in two on a bit, and explores each half, until the lists and the covers have an
+// answer for all of it. A half with no word gives a reason. If that holds for the whole region, the
+// other half is skipped. Reasons that rest on a list are kept in learned, since they hold for every
+// value that the list allows, and save searching the other fields again for each stretch of those.
+//
 // nearby has every cover that meets the region, and focus is the bit or the field of the last
-// split.
-fn Goal.search(
+// split. levels_left never cuts the search short, and only shows that the stack is bounded.
+fn Goal.explore(
   self,
   region: Fixed,
   nearby: [Cover],
@@ -200,11 +207,11 @@ fn Goal.search(
   toward = region.narrowed(lowest, split.toward)
   proof fixed.halves_make_up_region(region, split.open, split.toward, away, toward)
 
-  first = @search(away, touching, edit learned, edit steps_left, split.focus, levels_left - 1)
+  first = @explore(away, touching, edit learned, edit steps_left, split.focus, levels_left - 1)
   :covered(reason_away) = first else return first
   if reason_away.includes(region) { return first }
 
-  second = @search(toward, touching, edit learned, edit steps_left, split.focus, levels_left - 1)
+  second = @explore(toward, touching, edit learned, edit steps_left, split.focus, levels_left - 1)
   :covered(reason_toward) = second else return second
   if reason_toward.includes(region) { return second }
 
@@ -221,7 +228,7 @@ data Split { open: u64, focus: u64, toward: u64 = 0 } where open != 0
 // Returns none if there's nothing left to decide. The choice only affects the speed.
 fn next_split(
   region: Fixed,
-  required: [Listed],
+  required: [FieldWithList],
   touching: [Cover],
   focus: u64,
   plan: Plan,
@@ -257,7 +264,7 @@ fn next_split(
 }
 
 // Splits the first field whose list has no answer yet, of those that hold focus or lie within it.
-fn split_of(region: Fixed, lists: [Listed], focus: u64 = 0) -> Split? {
+fn split_of(region: Fixed, lists: [FieldWithList], focus: u64 = 0) -> Split? {
   claim if result is some(split) { split.open & region.mask == 0 }
   claim if result is none and focus == 0 { are_settled(lists, region) }
 
@@ -291,7 +298,7 @@ fn joined(region: Fixed, a: Cover, b: Cover) -> Cover {
   }
 
   both = a.lists + b.lists
-  var mattered = a.digits.mask | b.digits.mask, lists = List<Listed>()
+  var mattered = a.digits.mask | b.digits.mask, lists = List<FieldWithList>()
   for at, each in both {
     invariant every i in 0..at { lists.has(both[i]) or both[i].mask & ~mattered == 0 }
 
@@ -315,7 +322,7 @@ fn Cover.includes(self, region: Fixed) -> Bool {
 
 // The claims above are written in these terms.
 
-internal spec fn are_allowed(word: u64, lists: [Listed]) -> Bool {
+internal spec fn are_allowed(word: u64, lists: [FieldWithList]) -> Bool {
   every each in lists { each.allows(word) }
 }
 

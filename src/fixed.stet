@@ -30,17 +30,17 @@ pub fn uncovered_word(region: Fixed, covers: [Fixed]) -> u64? {
   claim if result is some(word) { region.matches(word) and not is_covered(word, covers) }
   claim if result is none { is_all_covered(region, covers) }
 
-  if search(region, covers) is :uncovered(word) { word } else { none }
+  if search_digits(region, covers) is :uncovered(word) { word } else { none }
 }
 
 // A word that the covers leave, or else a mask of the bits that mattered: the region would be
 // covered even if it fixed no others.
-type Finding = uncovered(u64) | covered(u64)
+type DigitFinding = uncovered(u64) | covered(u64)
 
 // This is as hard as SAT, so it's the same search as DPLL, with backjumping. Each level fixes at
 // least one more of a word's 64 bits. levels_left never cuts the search short, and only shows that
 // the stack is bounded.
-fn search(region: Fixed, covers: [Fixed], levels_left: BitCount = 64) -> Finding {
+fn search_digits(region: Fixed, covers: [Fixed], levels_left: BitCount = 64) -> DigitFinding {
   proved require region.open_count() <= levels_left
   decreases levels_left
   claim if result is :uncovered(word) { region.matches(word) and not is_covered(word, covers) }
@@ -66,7 +66,7 @@ fn search(region: Fixed, covers: [Fixed], levels_left: BitCount = 64) -> Finding
   one_way = (zeros ^ ones) & ~region.mask
   if one_way != 0 {
     proof narrowing_stays_inside(region, one_way, zeros)
-    found = search(region.narrowed(one_way, zeros), touching, levels_left - 1)
+    found = search_digits(region.narrowed(one_way, zeros), touching, levels_left - 1)
     :covered(mattered) = found else return found
     proof one_way_bits_are_free(region, touching, zeros, ones, one_way, mattered)
     return found
@@ -80,11 +80,11 @@ fn search(region: Fixed, covers: [Fixed], levels_left: BitCount = 64) -> Finding
 
   // If that bit didn't matter to one half, the other is covered for the same reason. Searching it
   // anyway would double the work for each flag that has nothing to do with the answer.
-  first = search(away, touching, levels_left - 1)
+  first = search_digits(away, touching, levels_left - 1)
   :covered(mattered_away) = first else return first
   if mattered_away & lowest == 0 { return first }
 
-  second = search(toward, touching, levels_left - 1)
+  second = search_digits(toward, touching, levels_left - 1)
   :covered(mattered_toward) = second else return second
   if mattered_toward & lowest == 0 { return second }
 

@@ -20,7 +20,7 @@ spec fn Goal.is_decided_by(self, nearby: [Cover], region: Fixed) -> Bool {
 }
 
 // Each list has an answer for the whole region.
-spec fn are_settled(lists: [Listed], region: Fixed) -> Bool {
+spec fn are_settled(lists: [FieldWithList], region: Fixed) -> Bool {
   every each in lists { each.verdict(region) is not :depends_on(_) }
 }
 
@@ -30,7 +30,7 @@ spec fn Cover.sees_no_difference(self, word: u64, region: Fixed) -> Bool {
     and every each in @lists { each.allows(word) or region.keeping(each.mask).matches(word) }
 }
 
-proof fn verdict_holds(each: Listed, region: Fixed, word: u64) {
+proof fn verdict_holds(each: FieldWithList, region: Fixed, word: u64) {
   require region.matches(word)
   claim if each.verdict(region) is :allowed { each.allows(word) }
   claim if each.verdict(region) is :ruled_out { not each.allows(word) }
@@ -81,7 +81,7 @@ proof fn settled_region_meets_goal(goal: Goal, touching: [Cover], region: Fixed)
   }
 }
 
-proof fn reason_is_kept(reason: Cover, region: Fixed, mattered: u64, lists: [Listed]) {
+proof fn reason_is_kept(reason: Cover, region: Fixed, mattered: u64, lists: [FieldWithList]) {
   require reason.digits.mask & ~mattered == 0
   require every each in reason.lists { lists.has(each) or each.mask & ~mattered == 0 }
   claim every word: u64 {
