@@ -1,4 +1,5 @@
-// Looks for a word that special cases leave, when fields rule out values too.
+// Looks for a word that special cases leave, when fields rule out values too. overlap_search.stet
+// decides when this search runs, and with which plan.
 //
 // A list is never turned into bit patterns, since a row with many lists would become the product of
 // them all. The search fixes a field's bits from the most significant down, just until its list has
@@ -29,52 +30,13 @@ internal fn Cover.intersection(self, other: Cover) -> Cover? {
   Cover { digits: try @digits.intersection(other.digits), lists: @lists + other.lists }
 }
 
-// Returns a word that matches region and none of the covers, or none if they leave no such word.
-internal fn uncovered_word(region: Cover, covers: [Cover]) -> u64? {
-  claim if result is some(word) { region.matches(word) and not is_covered(word, covers) }
-  claim if result is none {
-    every word: u64 {
-      if region.matches(word) { is_covered(word, covers) }
-    }
-  }
-
-  // Digits alone have a quicker search.
-  if region.lists.is_empty() and covers.all(cover => cover.lists.is_empty()) {
-    return fixed.uncovered_word(region.digits, covers.map(cover => cover.digits))
-  }
-
-  // Where one cover is enough, the search would still work through all the others' lists.
-  if covers.any(cover => cover.repeats(region)) { return none }
-
-  // The plans take turns, with more steps each time, so it costs a few times what the better one
-  // would alone. Most searches end in the first turn.
-  var steps = region.range_count().saturating_mul(64).saturating_mul(covers.size + 1)
-  while 0 < steps < Int.max_value() / 16 {
-    decreases Int.max_value() - steps
-
-    for plan in Plan.all {
-      match region.search_lists(covers, plan, steps) {
-        :uncovered(word) => return word
-        :covered(_) => return none
-        :unfinished => {}
-      }
-    }
-
-    steps *= 16
-  }
-
-  // The region has no lists, so that the plans are the same, or else there are too many steps to
-  // count.
-  if region.search_lists(covers, :covers_first, none) is :uncovered(word) { word } else { none }
-}
-
 // Which lists a search settles first. Each plan takes minutes on some tables where the other is
 // quick.
 // - covers_first takes the covers' lists, and then the region's own as they come. That suits covers
 //   which share the words out between them.
 // - widest_first takes the region's own lists, from the widest field down. A range of a wide field
 //   comes to a few settings of its bits, and in each of those the narrow fields are independent.
-type Plan = covers_first | widest_first
+internal type Plan = covers_first | widest_first
 
 // The region's lists, in the order that the plan takes them.
 fn Plan.arrange(self, lists: [FieldWithList]) -> List<FieldWithList> {
@@ -87,7 +49,7 @@ fn Plan.arrange(self, lists: [FieldWithList]) -> List<FieldWithList> {
 }
 
 // Whether this has no digit that other lacks, and rules out no value of a field that other allows.
-fn Cover.repeats(self, other: Cover) -> Bool {
+internal fn Cover.repeats(self, other: Cover) -> Bool {
   claim every word: u64 {
     if result and other.matches(word) { @matches(word) }
   }
@@ -95,35 +57,15 @@ fn Cover.repeats(self, other: Cover) -> Bool {
   @digits.includes(other.digits) and @lists.all(each => each.is_implied_by(other.lists))
 }
 
-// Looks for a word that matches, for at most that many steps. With no lists, it isn't worth a look.
-internal fn Cover.glance(self, steps: Int) -> Finding {
-  claim if result is :uncovered(word) { @matches(word) }
-  claim every word: u64 {
-    if result is :covered(_) { not @matches(word) }
-  }
-
-  if steps == 0 or @lists.is_empty() {
-    :unfinished
-  } else {
-    @search_lists([], :widest_first, steps)
-  }
-}
-
-// About what it costs to go through the covers once: a step for each, and one for each range.
-internal fn steps_to_read(covers: [Cover]) -> Int {
-  var steps: Int = covers.size
-  for cover in covers { steps = steps.saturating_add(cover.range_count()) }
-  steps
-}
-
-fn Cover.range_count(self) -> Int {
+// How many ranges its lists have in all.
+internal fn Cover.range_count(self) -> Int {
   var count = 0
   for each in @lists { count = count.saturating_add(each.ruled_out().size) }
   count
 }
 
 // Looks for a word that matches this and none of the covers, for at most that many steps if given.
-fn Cover.search_lists(self, covers: [Cover], plan: Plan, steps: Int?) -> Finding {
+internal fn Cover.search_lists(self, covers: [Cover], plan: Plan, steps: Int?) -> Finding {
   claim if result is :uncovered(word) { @matches(word) and not is_covered(word, covers) }
   claim every word: u64 {
     if result is :covered(_) and @matches(word) { is_covered(word, covers) }

@@ -1,9 +1,9 @@
 // A table of patterns, which decides between those that match the same word. A pattern is known by
 // its row, which is its position in the list that the table was made from.
 
-import ./covers { Cover, steps_to_read, uncovered_word }
-import ./fixed { Fixed }
+import ./covers { Cover }
 import ./index { Index }
+import ./overlap_search { SpecialCases, contested_word, is_contested }
 import ./pattern { Pattern, Width }
 
 pub type Table {
@@ -206,8 +206,7 @@ pub fn Table.overlaps(self) -> List<Overlap> {
 
   var found = List<Overlap>()
   for first in 0..rows.size {
-    special_cases = special_cases_of(digits[first], digits, rows)
-    steps = steps_to_read(special_cases)
+    special_cases = SpecialCases.of(digits[first], digits, rows)
     for second in first + 1..rows.size {
       invariant every each in found { @is_unresolved(each.first, each.second, each.word) }
       invariant every done in 0..first { @has_reported(found, done, rows.size) }
@@ -222,7 +221,7 @@ pub fn Table.overlaps(self) -> List<Overlap> {
 
       prove every word: u64 {
         is_contested(rows[first], rows[second], rows, word)
-          == is_contested(rows[first], rows[second], special_cases, word)
+          == is_contested(rows[first], rows[second], special_cases.rows, word)
       }
 
       if not digits[first].meets(digits[second]) {
@@ -230,52 +229,13 @@ pub fn Table.overlaps(self) -> List<Overlap> {
         continue
       }
 
-      if contested_word(rows[first], rows[second], special_cases, steps) is some(word) {
+      if contested_word(rows[first], rows[second], special_cases) is some(word) {
         found.push(Overlap { first, second, word })
       }
     }
   }
 
   found
-}
-
-// The rows that win over general.
-fn special_cases_of(general: Fixed, digits: [Fixed], rows: [Cover]) -> List<Cover> {
-  proved require digits == rows.map(row => row.digits)
-  claim result == rows.filter(row => row.digits.wins_over(general))
-
-  var found = List<Cover>()
-  for at, each in digits {
-    if each.wins_over(general) { found.push(rows[at]) }
-  }
-
-  found
-}
-
-// Returns a word that a and b both match, unless one of them wins, or each word that they share is
-// matched by one of the others that wins over both. steps is what it costs to go through the
-// others, and only affects the speed.
-fn contested_word(a: Cover, b: Cover, others: [Cover], steps: Int) -> u64? {
-  claim if result is some(word) { is_contested(a, b, others, word) }
-  claim if result is none {
-    every word: u64 { not is_contested(a, b, others, word) }
-  }
-
-  common = try a.intersection(b)
-  prove every word: u64 {
-    common.matches(word) == (a.matches(word) and b.matches(word))
-  }
-
-  if a.wins_over(b) or b.wins_over(a) { return none }
-
-  // In an address map, nearly every pair is kept apart by its own lists, and going through the
-  // others would take far longer. The look is short, since two rows alone can be a puzzle that a
-  // special case saves us from solving.
-  shared = common.glance(steps)
-  if shared is :covered(_) { return none }
-  winners = others.filter(other => other.wins_over(a) and other.wins_over(b))
-  if shared is :uncovered(word) and not winners.any(each => each.matches(word)) { return word }
-  uncovered_word(common, winners)
 }
 
 // The claims above are written in these terms.
@@ -338,17 +298,6 @@ pub spec fn Table.is_unresolved(self, first: Int, second: Int, word: u64) -> Boo
     and not a.wins_over(b)
     and not b.wins_over(a)
     and every other in @patterns {
-      not (other.matches(word) and other.wins_over(a) and other.wins_over(b))
-    }
-}
-
-// The same as is_unresolved, for the patterns' covers.
-spec fn is_contested(a: Cover, b: Cover, others: [Cover], word: u64) -> Bool {
-  a.matches(word)
-    and b.matches(word)
-    and not a.wins_over(b)
-    and not b.wins_over(a)
-    and every other in others {
       not (other.matches(word) and other.wins_over(a) and other.wins_over(b))
     }
 }
