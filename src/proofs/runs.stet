@@ -136,3 +136,9 @@ proof fn zero_is_scattered_to_zero(runs: [Run]) {
 
   if runs.size > 0 { zero_is_scattered_to_zero(runs[..runs.size - 1]) }
 }
+
+proof fn nothing_moves_nothing(runs: [Run]) {
+  claim gathered(runs, 0) == 0 and scattered(runs, 0) == 0
+
+  if runs.last() is some(last) { nothing_moves_nothing(runs[..runs.size - 1]) }
+}
