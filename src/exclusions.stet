@@ -56,7 +56,7 @@ internal fn Exclusions.share_of(self, low: Value, high: Value) -> Share {
 
   claim if low == high { result is not :mixed }
 
-  range = @merged.get(@merged.partition_point(each => each.high < low)) else return :nothing
+  range = @range_from(low) else return :nothing
   if high < range.low { return :nothing }
   if range.low <= low and high <= range.high { :everything } else { :mixed }
 }
@@ -65,8 +65,13 @@ internal fn Exclusions.share_of(self, low: Value, high: Value) -> Share {
 internal fn Exclusions.range_with(self, value: Value) -> ValueRange? {
   claim if result is some(range) { range.low <= value <= range.high and @merged.has(range) }
 
-  range = try @merged.get(@merged.partition_point(each => each.high < value))
+  range = try @range_from(value)
   if range.low <= value { range } else { none }
+}
+
+// The merged range that has the value, or else the next one above it.
+fn Exclusions.range_from(self, value: Value) -> ValueRange? {
+  @merged.get(@merged.partition_point(each => each.high < value))
 }
 
 // The claims above are written in these terms.

@@ -28,7 +28,7 @@ pub type Field {
   sign_bit: u64,
   runs: List<Run>,
   // Most fields have none, so it's kept apart, and they stay small and quick to copy.
-  list: Frozen<ValueList>?,
+  list: Frozen<ListWithLimits>?,
 }
   claim are_apart(@runs) and @mask == word_bits(@runs) and @value_mask == value_bits(@runs)
   claim @sign_bit == 0 or @sign_bit == highest_bit(@value_mask)

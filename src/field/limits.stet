@@ -2,14 +2,21 @@
 
 part of field
 
-// What a field rules out, and the ends of what that leaves.
-data ValueList { excluded: Exclusions, smallest: Value, largest: Value }
+// Exclusions knows only the numbers in a list, and nothing of a field. The limits depend on the
+// field's bits too, and take a pass over the list to find, so they're kept here beside it.
+data ListWithLimits { excluded: Exclusions, smallest: Value, largest: Value }
 
 // The smallest value that the field can hold, and doesn't rule out.
-pub fn Field.min(self) -> Value { @list?.smallest else -Value(@sign_bit) }
+pub fn Field.min(self) -> Value { @list?.smallest else @smallest_stored() }
 
 // The largest value that the field can hold, and doesn't rule out.
-pub fn Field.max(self) -> Value { @list?.largest else Value(@value_mask & ~@sign_bit) }
+pub fn Field.max(self) -> Value { @list?.largest else @largest_stored() }
+
+// The smallest value that the bits can hold, even if it's ruled out.
+fn Field.smallest_stored(self) -> Value { -Value(@sign_bit) }
+
+// The largest value that the bits can hold, even if it's ruled out.
+fn Field.largest_stored(self) -> Value { Value(@value_mask & ~@sign_bit) }
 
 // The field's list, in the order that it was written. It's empty if the field has none.
 pub fn Field.ruled_out(self) -> [ValueRange] {
@@ -49,7 +56,7 @@ internal fn Field.ruling_out(self, ranges: [ValueRange]) -> Field? {
   smallest = try @smallest_outside(excluded.merged)
   largest = try @largest_outside(excluded.merged)
   proof storable_values_are_those_of_words(self, smallest)
-  Field { ..copy self, list: Frozen.of(ValueList { excluded, smallest, largest }) }
+  Field { ..copy self, list: Frozen.of(ListWithLimits { excluded, smallest, largest }) }
 }
 
 // The smallest value that the bits can hold, and that's in none of the ranges.
@@ -60,7 +67,7 @@ fn Field.smallest_outside(self, ranges: [ValueRange]) -> Value? {
     if @stores(other) and not is_listed(other, ranges) { result is some(value) and value <= other }
   }
 
-  var value = -Value(@sign_bit)
+  var value = @smallest_stored()
   for range in ranges {
     invariant every other: Value {
       if @stores(other) and other < value { is_listed(other, ranges) }
@@ -83,7 +90,7 @@ fn Field.largest_outside(self, ranges: [ValueRange]) -> Value? {
   }
 
   proof storable_values_have_ends(self)
-  var value = Value(@value_mask & ~@sign_bit)
+  var value = @largest_stored()
   for range in reverse ranges {
     invariant every other: Value {
       if @stores(other) and other > value { is_listed(other, ranges) }

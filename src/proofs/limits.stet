@@ -9,7 +9,7 @@ spec fn is_storable(value: Value, value_mask: u64, sign_bit: u64) -> Bool {
 
 spec fn Field.stores(self, value: Value) -> Bool { is_storable(value, @value_mask, @sign_bit) }
 
-spec fn ValueList.has_right_ends(self, value_mask: u64, sign_bit: u64) -> Bool {
+spec fn ListWithLimits.has_right_ends(self, value_mask: u64, sign_bit: u64) -> Bool {
   (every range in @excluded.merged { is_storable(range.high, value_mask, sign_bit) })
     and @leaves(@smallest, value_mask, sign_bit)
     and @leaves(@largest, value_mask, sign_bit)
@@ -18,7 +18,7 @@ spec fn ValueList.has_right_ends(self, value_mask: u64, sign_bit: u64) -> Bool {
     }
 }
 
-spec fn ValueList.leaves(self, value: Value, value_mask: u64, sign_bit: u64) -> Bool {
+spec fn ListWithLimits.leaves(self, value: Value, value_mask: u64, sign_bit: u64) -> Bool {
   is_storable(value, value_mask, sign_bit) and not is_listed(value, @excluded.written)
 }
 
@@ -57,11 +57,9 @@ proof fn storable_values_are_those_of_words(field: Field, value: Value) {
 }
 
 proof fn storable_values_have_ends(field: Field) {
-  spec lowest = -Value(field.sign_bit)
-  spec highest = Value(field.value_mask & ~field.sign_bit)
-  claim field.stores(lowest) and field.stores(highest)
+  claim field.stores(field.smallest_stored()) and field.stores(field.largest_stored())
   claim every value: Value {
-    if field.stores(value) { lowest <= value <= highest }
+    if field.stores(value) { field.smallest_stored() <= value <= field.largest_stored() }
   }
 }
 
