@@ -1,6 +1,8 @@
 // A table of patterns, which decides between those that match the same word. A pattern is known by
 // its row, which is its position in the list that the table was made from.
 
+part proofs/winning
+
 import ./covers { Cover }
 import ./index { Index }
 import ./overlap_search { SpecialCases, contested_word, is_contested }
@@ -320,18 +322,4 @@ pub spec fn is_in_table_order(found: [Overlap]) -> Bool {
       (earlier.first, earlier.second) < (later.first, later.second)
     }
   }
-}
-
-proof fn rows_that_differ_share_nothing(a: Cover, b: Cover) {
-  require not a.digits.meets(b.digits)
-  claim every word: u64 { not (a.matches(word) and b.matches(word)) }
-}
-
-proof fn winning_is_transitive(a: Pattern, b: Pattern, c: Pattern) {
-  claim if a.wins_over(b) and b.wins_over(c) { a.wins_over(c) }
-}
-
-proof fn superset_has_more_ones(more: u64, fewer: u64) {
-  require fewer & ~more == 0, more != fewer
-  claim more.count_ones() > fewer.count_ones() by bits
 }
