@@ -32,7 +32,8 @@ pub type Field {
 }
   claim are_apart(@runs) and @mask == word_bits(@runs) and @value_mask == value_bits(@runs)
   claim @sign_bit == 0 or @sign_bit == highest_bit(@value_mask)
-  claim if @list is some(list) { list.has_right_ends(@value_mask, @sign_bit) }
+  claim if @list is some(list) { list.has_right_limits(@value_mask, @sign_bit) }
+  claim if @list is some(list) { list.has_storable_tops(@value_mask, @sign_bit) }
 
 // Why a list of bit numbers can't be the order of a field's bits.
 internal type OrderError = too_few_bits | too_many_bits | repeated_bit(BitNumber)

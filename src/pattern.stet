@@ -119,6 +119,9 @@ pub fn Pattern.unpack(self, word: u64) -> FieldValues? {
 pub fn Pattern.pack(self, values: FieldValues) -> u64 fails NameError | DoesNotFit | RuledOut {
   claim if succeeds { @unpack(result) == values }
   claim if succeeds { @has_no_stray_bits(result) }
+
+  // This follows from the first claim only if unpack returns, and a proof can't rule out that its
+  // Map fills up. pack_partial's claims have to hold either way, so they rest on this one.
   claim if succeeds {
     @matches(result) and every each in @fields { values.get(each.name) == each.get(result) }
   }

@@ -9,9 +9,13 @@ spec fn is_storable(value: Value, value_mask: u64, sign_bit: u64) -> Bool {
 
 spec fn Field.stores(self, value: Value) -> Bool { is_storable(value, @value_mask, @sign_bit) }
 
-spec fn ListWithLimits.has_right_ends(self, value_mask: u64, sign_bit: u64) -> Bool {
-  (every range in @excluded.merged { is_storable(range.high, value_mask, sign_bit) })
-    and @leaves(@smallest, value_mask, sign_bit)
+// The search for overlaps steps from the top of a range to the next value that's stored.
+spec fn ListWithLimits.has_storable_tops(self, value_mask: u64, sign_bit: u64) -> Bool {
+  every range in @excluded.merged { is_storable(range.high, value_mask, sign_bit) }
+}
+
+spec fn ListWithLimits.has_right_limits(self, value_mask: u64, sign_bit: u64) -> Bool {
+  @leaves(@smallest, value_mask, sign_bit)
     and @leaves(@largest, value_mask, sign_bit)
     and every value: Value {
       if @leaves(value, value_mask, sign_bit) { @smallest <= value <= @largest }

@@ -128,13 +128,7 @@ internal proof fn zero_has_no_bits(field: Field, word: u64) {
   claim (field.get(word) == 0) == (word & field.mask == 0)
 
   gather_undoes_scatter(field.runs, word, 0)
-  zero_is_scattered_to_zero(field.runs)
-}
-
-proof fn zero_is_scattered_to_zero(runs: [Run]) {
-  claim scattered(runs, 0) == 0
-
-  if runs.size > 0 { zero_is_scattered_to_zero(runs[..runs.size - 1]) }
+  nothing_moves_nothing(field.runs)
 }
 
 proof fn nothing_moves_nothing(runs: [Run]) {
