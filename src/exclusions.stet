@@ -69,8 +69,9 @@ internal fn Exclusions.range_with(self, value: Value) -> ValueRange? {
   if range.low <= value { range } else { none }
 }
 
-// The merged range that has the value, or else the next one above it.
-fn Exclusions.range_from(self, value: Value) -> ValueRange? {
+// The merged range that has the value, or else the next one above it. It's inline so that a plain
+// check, such as `stet add`'s, sees that a loop over range_with ends.
+inline fn Exclusions.range_from(self, value: Value) -> ValueRange? {
   @merged.get(@merged.partition_point(each => each.high < value))
 }
 
