@@ -147,7 +147,8 @@ pub spec fn field_names(symbols: [Char]) -> [Char] {
 // none if the text doesn't follow the rule. Spaces may come before any token.
 //
 //     declarations = { ";" declaration } [ ";" ]
-//     declaration  = letter ( "=" ( "signed" | [ "signed" ] "[" bit_list ) | "!=" value_list )
+//     declaration  = letter ( layout | "!=" value_list )
+//     layout       = "=" ( "signed" | [ "signed" ] "[" bit_list )
 //     bit_list     = range ( "]" | "|" bit_list )
 //     range        = bit_number [ ":" bit_number ]
 //     value_list   = value_range [ "," value_list ]
@@ -190,15 +191,23 @@ pub spec fn declaration(text: [u8]) -> (Declared, [u8])? {
     return (Declared { name, ranges }, rest)
   }
 
-  value = try after("=", text[1..])
+  (is_signed, order, rest) = try layout(text[1..])
+  (Declared { name, is_signed, order }, rest)
+}
+
+// Its meaning is whether the field is signed, and the order in any brackets.
+pub spec fn layout(text: [u8]) -> (Bool, [BitNumber]?, [u8])? {
+  claim if result is some((_, _, rest)) { rest.size <= text.size }
+
+  value = try after("=", text)
   is_signed = after("signed", value) is not none
   unsigned = after("signed", value) else value
   if after("[", unsigned) is some(opened) {
     (order, rest) = try bit_list(opened)
-    return (Declared { name, is_signed, order }, rest)
+    return (is_signed, order, rest)
   }
 
-  if is_signed { (Declared { name, is_signed }, unsigned.trim_start()) } else { none }
+  if is_signed { (is_signed, none, unsigned.trim_start()) } else { none }
 }
 
 pub spec fn bit_list(text: [u8]) -> ([BitNumber], [u8])? {

@@ -4,7 +4,7 @@ part proofs/reading
 
 import scan { ParseError, Scanner }
 import ./exclusions { ValueRange, is_listed }
-import ./field { BitNumber, DoesNotFit, Field, Value, has_no_repeats, positions_of }
+import ./field { BitNumber, DoesNotFit, Field, Value, positions_of }
 import ./fixed { Fixed }
 import ./grammar
 import ./pattern { Pattern, Width, bits_above, max_width }
@@ -13,17 +13,21 @@ const digits = ascii_set("0123456789")
 const binary_digits = ascii_set("01")
 const hex_digits = ascii_set("0123456789ABCDEFabcdef")
 
-// What follows a semicolon, as in "i = signed [4:1|5]" or "i != 0, 8:11". The defaults describe a
-// field that has no declaration. The offset is where it starts in the text.
-data Declaration {
-  offset: Size = 0,
-  is_signed: Bool = false,
-  order: List<BitNumber>? = none,
-  items: List<Item> = [],
-}
+// A field's sign and order, as in "i = signed [4:1|5]". The offset is where it starts in the text.
+// The defaults describe a field that has no such declaration.
+data Layout { offset: Size = 0, is_signed: Bool = false, order: List<BitNumber>? = none }
 
-// The letter that a declaration is about, and whether it's a list.
-type Subject = (Char, Bool)
+// The values that a field rules out, as in "i != 0, 8:11".
+data WrittenList { offset: Size, items: List<Item> }
+
+// What follows the bits, by the letter of the field that it's about.
+type Declarations {
+  layouts: Map<Char, Layout> = Map(),
+  lists: Map<Char, WrittenList> = Map(),
+  // The same declarations as the grammar reads them.
+  meant: ProofOnly<List<grammar.Declared>> = proof_only([]),
+}
+  claim stand_for(@layouts, @lists, @meant)
 
 // A range in a list, with its ends as they're written. A number that stands alone is both ends.
 data Item { first: Number, last: Number }
@@ -72,90 +76,73 @@ fn read_pattern(text: Str) -> Pattern fails ParseError {
 
   var input = scan.new(text)
   symbols = read_symbols(input.eat_until(';'))
-  spec written = grammar.symbols_of(text)
-  prove input.rest == grammar.after_bits(text) and symbols == written
+  prove input.rest == grammar.after_bits(text) and symbols == grammar.symbols_of(text)
   declarations = read_declarations(edit input, symbols)
-  spec all = grammar.declarations(grammar.after_bits(text)) else []
-
-  var fields = List<Field>()
-  for at, name in symbols {
-    invariant fields.map(each => each.name) == grammar.field_names(symbols[..at])
-    invariant every each in fields {
-      is_field_name(each.name) and each.mask == mask_of(symbols, each.name)
-    }
-
-    invariant every each in fields { grammar.is_as_declared(each, written, all) }
-    invariant every each in all {
-      if symbols[..at].has(each.name) { grammar.fits(each, written) }
-    }
-
-    invariant every each in all {
-      if symbols[..at].has(each.name) {
-        grammar.suits(each.ranges, grammar.declared_for(each.name, all), written)
-      }
-    }
-
-    invariant every i, a in fields {
-      every j, b in fields { i == j or a.name != b.name }
-    }
-
-    if not is_field_name(name) or fields.any(each => each.name == name) { continue }
-    declared = declarations.get((name, false)) else Declaration {}
-    mask = mask_of(symbols, name)
-    proof mask_has_positions(mask, symbols, name)
-    order = declared.order else bit_range(mask.count_ones() - 1, 0)
-    spec meant = grammar.declared_for(name, all)
-    prove declared.says(meant) and meant.name == name
-    prove every each in all {
-      if each.subject() == (name, false) { each == meant }
-    }
-
-    prove order == grammar.order_of(meant, written)
-    prove grammar.fits(meant, written)
-      == (order.size == positions_of(mask).size and has_no_repeats(order))
-    plain = Field.new(name, mask, order, declared.is_signed) catch problem {
-      fail input.error_at(declared.offset, "the declaration of {name} {problem}")
-    }
-
-    list = declarations.get((name, true))
-    spec ranges = grammar.list_for(name, all)
-    prove if list is some(given) {
-      ranges_of(given.items) == ranges and ranges.size > 0
-    } else {
-      ranges == []
-    }
-
-    prove every each in all {
-      if each.subject() == (name, true) { each.ranges == ranges and each.order is none }
-    }
-
-    prove every word: u64 { plain.get(word) == grammar.value_in(word, meant, written) }
-    prove if ranges.size > 0 {
-      suits(ranges, plain) == grammar.suits(ranges, meant, written)
-    } by {
-      suiting_agrees(ranges, plain, meant, written)
-    }
-
-    field = if list is some(given) { with_list(plain, given, input) } else { plain }
-    prove field.name == name and field.mask == mask
-    prove grammar.is_as_declared(field, written, all)
-    fields.push(field)
-  }
-
-  // Each bit has just one symbol, so the masks are apart, as Pattern.new requires.
-  prove every a: Char {
-    every b: Char {
-      mask_of(symbols, a) & bits_above(symbols.size) == 0
-        and (a == b or mask_of(symbols, a) & mask_of(symbols, b) == 0)
-    }
-  }
-
+  fields = make_fields(symbols, declarations, input)
   ones = mask_of(symbols, '1')
+  proof masks_are_apart(symbols)
   Pattern.new(symbols.size, Fixed { mask: mask_of(symbols, '0') | ones, bits: ones }, fields)
 }
 
+// Makes a field for each letter, where it first appears. The input is only for placing a failure.
+fn make_fields(symbols: [Char], declarations: Declarations, input: Scanner) -> List<Field>
+    fails ParseError {
+  require symbols.size <= max_width
+  spec all = declarations.meant
+  claim succeeds == every name in symbols { is_well_declared(name, symbols, all) }
+  claim if succeeds { are_fields_of(result, symbols, symbols, all) }
+
+  var fields = List<Field>()
+  for at, name in symbols {
+    invariant every earlier in symbols[..at] { is_well_declared(earlier, symbols, all) }
+    invariant are_fields_of(fields, symbols[..at], symbols, all)
+
+    if is_field_name(name) and not fields.any(each => each.name == name) {
+      fields.push(make_field(name, symbols, declarations, input))
+    }
+  }
+
+  fields
+}
+
+fn make_field(name: Char, symbols: [Char], declarations: Declarations, input: Scanner) -> Field
+    fails ParseError {
+  require symbols.size <= max_width
+  proved require is_field_name(name) and symbols.has(name)
+  spec all = declarations.meant
+  claim succeeds == is_well_declared(name, symbols, all)
+  claim if succeeds { result.name == name and is_field_of(result, symbols, all) }
+
+  proof lookups_agree(declarations, name, symbols)
+  layout = declarations.layouts.get(name) else Layout {}
+  field = with_layout(name, symbols, layout, input)
+  list = declarations.lists.get(name) else return field
+  proof suiting_agrees(ranges_of(list.items), field, grammar.declared_for(name, all), symbols)
+  with_list(field, list, input)
+}
+
+// Makes the field with no list. Without brackets, it's read from left to right.
+fn with_layout(name: Char, symbols: [Char], layout: Layout, input: Scanner) -> Field
+    fails ParseError {
+  require symbols.size <= max_width
+  proved require is_field_name(name) and symbols.has(name)
+  spec meant = layout.meaning(name)
+  claim succeeds == grammar.fits(meant, symbols)
+  claim if succeeds {
+    result.name == name and is_field_of(result, symbols, [meant])
+  }
+
+  mask = mask_of(symbols, name)
+  proof mask_has_positions(mask, symbols, name)
+  order = layout.order else bit_range(mask.count_ones() - 1, 0)
+  prove order == grammar.order_of(meant, symbols)
+  Field.new(name, mask, order, layout.is_signed) catch problem {
+    fail input.error_at(layout.offset, "the declaration of {name} {problem}")
+  }
+}
+
 // A list may come before the field's sign and order, so it's only checked once they're known.
-fn with_list(field: Field, list: Declaration, input: Scanner) -> Field fails ParseError {
+fn with_list(field: Field, list: WrittenList, input: Scanner) -> Field fails ParseError {
   spec ranges = ranges_of(list.items)
   claim succeeds == suits(ranges, field)
   claim if succeeds { result.ruled_out() == ranges and result.reads_like(field) }
@@ -187,6 +174,7 @@ fn read_symbols(bits: Str) -> List<Char> fails ParseError {
 
   input = scan.new(bits)
   var symbols = List<Char>()
+  symbols.reserve(max_width)
   for at, byte in bits.bytes {
     invariant written == symbols + grammar.without_grouping(bits.bytes[at..])
     invariant symbols.is_empty() or grammar.are_bits(symbols)
@@ -210,59 +198,47 @@ fn read_symbols(bits: Str) -> List<Char> fails ParseError {
   symbols
 }
 
-fn read_declarations(edit input: Scanner, symbols: [Char]) -> Map<Subject, Declaration>
-    fails ParseError {
+fn read_declarations(edit input: Scanner, symbols: [Char]) -> Declarations fails ParseError {
   proved require has_no_comments(input)
   spec expected = grammar.declarations(old input.rest)
   claim succeeds == (expected is some(all) and are_plausible(all, symbols))
-  claim if succeeds { expected is some(all) and stands_for(result, all) }
+  claim if succeeds { expected == result.meant }
 
-  var declarations = Map<Subject, Declaration>()
-  spec var done = List<grammar.Declared>(), unread = input.rest.bytes
-  while input.eat_token(";") and input.skip_to_token() is some(letter) {
-    invariant has_no_comments(input)
-    invariant are_plausible(done, symbols) and stands_for(declarations, done)
-    invariant unread == input.rest
+  var declarations = Declarations {}
+  while skip_to_declaration(edit input) is some(letter) {
+    invariant has_no_comments(input) and are_plausible(declarations.meant, symbols)
+    invariant add_up_to(expected, declarations.meant, grammar.declarations(input.rest))
 
-    // What's been read, and then what's left, make up all that the grammar finds.
-    invariant match grammar.declarations(unread) {
-      some(others) => expected == done + others
-      none => expected is none
-    }
-
-    spec start = input.rest.bytes
-    prove grammar.after(";", unread) is some(more) and more.trim_start() == start
-    spec next = grammar.declaration(start)
-    proof declarations_start_with(unread, start)
-
-    // So if this declaration is refused below, the text has one that should be.
-    prove if expected is some(all) {
-      next is some((declared, _))
-        and done.size < all.size
-        and all[done.size] == declared
-        and all[..done.size] == done
-        and declared.name == Char(letter)
-    }
-
-    name = Char(letter)
-    if not (is_field_name(name) and symbols.has(name)) {
-      fail input.error("expected the letter of one of the pattern's fields")
-    }
-
-    is_list = input.rest.bytes[1..].trim_start().starts_with("!=")
-    if declarations.has((name, is_list)) {
-      fail input.error("field {name} {if is_list { "has two lists" } else { "is declared twice" }}")
-    }
-
-    declarations[(name, is_list)] = read_declaration(edit input)
-    spec done += if next is some((declared, _)) { [declared] } else { [] }
-    spec unread = input.rest.bytes
+    proof next_declaration_follows(input.rest, declarations.meant, expected)
+    declarations.read_next(edit input, Char(letter), symbols)
   }
 
-  prove (grammar.declarations(unread) is none) == (not input.rest.trim_start().is_empty())
-  prove if grammar.declarations(unread) is some(others) { others == [] }
   read_end(edit input)
   declarations
+}
+
+// Reads a semicolon, and returns the symbol that follows it without reading that. It returns none
+// if either is missing, as after a last semicolon.
+fn skip_to_declaration(edit input: Scanner) -> u8? {
+  proved require has_no_comments(input)
+  spec expected = grammar.declarations(old input.rest)
+  claim if result is not none { input.remaining() < (old input).remaining() }
+  claim has_no_comments(input)
+  claim if result is some(letter) {
+    input.rest.bytes.first() == letter and expected == declarations_from(input.rest)
+  } else if input.rest.trim_start().is_empty() {
+    expected == []
+  } else {
+    expected is none
+  }
+
+  if not input.eat_token(";") { return none }
+  spec more = input.rest.bytes
+  prove grammar.after(";", old input.rest) == more
+  proof semicolon_is_skipped(old input.rest, more)
+  letter = input.skip_to_token()
+  prove input.rest == more.trim_start()
+  letter
 }
 
 // This is only here for its claim, since expect_end's own doesn't say when it fails.
@@ -273,31 +249,64 @@ fn read_end(edit input: Scanner) fails ParseError {
   input.expect_end()
 }
 
-// The input is at the field's letter.
-fn read_declaration(edit input: Scanner) -> Declaration fails ParseError {
-  proved require has_no_comments(input) and 0 < input.rest.size and input.rest[0] < 128
+// Reads a declaration of either kind, and adds it. The input is at name, which is its first symbol.
+fn Declarations.read_next(edit self, edit input: Scanner, name: Char, symbols: [Char])
+    fails ParseError {
+  proved require has_no_comments(input) and 0 < input.rest.size and name == Char(input.rest[0])
   spec expected = grammar.declaration(old input.rest)
   claim input.remaining() <= (old input).remaining()
   claim has_no_comments(input)
-  claim succeeds == (expected is some((declared, _)) and (declared.order?.size else 0) <= 64)
+  claim succeeds == (expected is some((declared, _)) and may_follow(declared, old @meant, symbols))
   claim if succeeds {
-    expected is some((declared, rest)) and result.says(declared) and input.rest == rest
+    expected is some((declared, rest)) and @meant == old @meant + [declared] and input.rest == rest
+  }
+
+  if not (is_field_name(name) and symbols.has(name)) {
+    fail input.error("expected the letter of one of the pattern's fields")
   }
 
   offset = input.offset()
   _ = input.next()
   prove input.rest == (old input.rest)[1..]
-  if input.eat_token("!=") { return Declaration { offset, items: read_items(edit input) } }
+  if input.eat_token("!=") {
+    if @lists.has(name) { fail input.error_at(offset, "field {name} has two lists") }
+    @lists[name] = WrittenList { offset, items: read_items(edit input) }
+    @meant = proof_only(@meant + [@lists[name].meaning(name)])
+  } else {
+    if @layouts.has(name) {
+      fail input.error_at(offset, "field {name} is declared twice")
+    }
+
+    prove grammar.layout(input.rest) == grammar.layout((old input.rest)[1..])
+    @layouts[name] = read_layout(edit input, offset)
+    @meant = proof_only(@meant + [@layouts[name].meaning(name)])
+  }
+}
+
+// Reads what follows the letter in "i = signed [4:1|5]". The offset is that letter's.
+fn read_layout(edit input: Scanner, offset: Size) -> Layout fails ParseError {
+  proved require has_no_comments(input)
+  spec expected = grammar.layout(old input.rest)
+  claim input.remaining() <= (old input).remaining()
+  claim has_no_comments(input)
+  claim succeeds == (expected is some((_, order, _)) and (order?.size else 0) <= 64)
+  claim if succeeds {
+    expected is some((is_signed, order, rest))
+      and result.is_signed == is_signed
+      and result.order == order
+      and input.rest == rest
+  }
+
   input.expect_token("=")
   spec value = input.rest
-  prove grammar.after("=", (old input.rest)[1..]) == value
+  prove grammar.after("=", old input.rest) == value
   is_signed = input.eat_token("signed")
   spec unsigned = grammar.after("signed", value) else value
   prove is_signed == (grammar.after("signed", value) is not none)
   prove input.rest.trim_start() == unsigned.trim_start()
   if input.eat_token("[") {
     prove grammar.after("[", unsigned) == input.rest
-    return Declaration { offset, is_signed, order: read_order(edit input) }
+    return Layout { offset, is_signed, order: read_order(edit input) }
   }
 
   prove grammar.after("[", unsigned) is none and input.rest == unsigned.trim_start()
@@ -305,7 +314,7 @@ fn read_declaration(edit input: Scanner) -> Declaration fails ParseError {
     fail input.error("expected signed, or a list of bits such as [3:0|7:4]")
   }
 
-  Declaration { offset, is_signed }
+  Layout { offset, is_signed }
 }
 
 // Reads what follows the opening bracket of a list such as "[12|10:5]".

@@ -11,38 +11,152 @@ spec fn has_no_comments(input: Scanner) -> Bool {
   identical(finished, plain)
 }
 
-spec fn Declaration.says(self, declared: grammar.Declared) -> Bool {
-  @is_signed == declared.is_signed
-    and @order == declared.order
-    and ranges_of(@items) == declared.ranges
+spec fn Layout.meaning(self, name: Char) -> grammar.Declared {
+  grammar.Declared { name, is_signed: @is_signed, order: @order }
 }
 
-spec fn stands_for(found: Map<Subject, Declaration>, all: [grammar.Declared]) -> Bool {
+spec fn WrittenList.meaning(self, name: Char) -> grammar.Declared {
+  grammar.Declared { name, ranges: ranges_of(@items) }
+}
+
+// The two Maps hold just the grammar's declarations, each by its kind and its letter.
+spec fn stand_for(
+  layouts: Map<Char, Layout>,
+  lists: Map<Char, WrittenList>,
+  all: [grammar.Declared],
+) -> Bool {
   (every declared in all {
-    found.get(declared.subject()) is some(each) and each.says(declared)
+    if declared.ranges.is_empty() {
+      layouts.get(declared.name) is some(layout) and layout.meaning(declared.name) == declared
+    } else {
+      lists.get(declared.name) is some(list) and list.meaning(declared.name) == declared
+    }
   })
-    and every subject, _ in found {
-      any declared in all { declared.subject() == subject }
+    and (every name, _ in layouts {
+      any declared in all { declared.name == name and declared.ranges.is_empty() }
+    })
+    and every name, _ in lists {
+      any declared in all { declared.name == name and not declared.ranges.is_empty() }
     }
 }
 
 // What can be checked of the declarations before their fields are made.
 spec fn are_plausible(all: [grammar.Declared], symbols: [Char]) -> Bool {
-  every j, declared in all {
-    grammar.names_a_field(declared.name)
-      and symbols.has(declared.name)
-      and (declared.order?.size else 0) <= 64
-      and every i in 0..j { all[i].subject() != declared.subject() }
+  every j, declared in all { may_follow(declared, all[..j], symbols) }
+}
+
+spec fn may_follow(
+  declared: grammar.Declared,
+  earlier: [grammar.Declared],
+  symbols: [Char],
+) -> Bool {
+  grammar.names_a_field(declared.name)
+    and symbols.has(declared.name)
+    and (declared.order?.size else 0) <= 64
+    and every each in earlier { each.subject() != declared.subject() }
+}
+
+// The declarations in a text that starts with one, and not with its semicolon.
+spec fn declarations_from(start: [u8]) -> [grammar.Declared]? {
+  (first, rest) = try grammar.declaration(start)
+  [first] + try grammar.declarations(rest)
+}
+
+proof fn semicolon_is_skipped(text: [u8], more: [u8]) {
+  require grammar.after(";", text) == more
+
+  spec start = more.trim_start()
+  claim if start.is_empty() {
+    grammar.declarations(text) == []
+  } else {
+    grammar.declarations(text) == declarations_from(start)
   }
 }
 
-proof fn declarations_start_with(text: [u8], start: [u8]) {
-  require grammar.after(";", text) is some(more) and more.trim_start() == start, start.size > 0
-  claim if grammar.declaration(start) is some((first, rest))
-      and grammar.declarations(rest) is some(others) {
-    grammar.declarations(text) == [first] + others and first.name == Char(start[0])
-  } else {
-    grammar.declarations(text) is none
+// What's been read, and then what's left, make up all that the grammar finds.
+spec fn add_up_to(
+  all: [grammar.Declared]?,
+  done: [grammar.Declared],
+  left: [grammar.Declared]?,
+) -> Bool {
+  if left is some(others) { all == done + others } else { all is none }
+}
+
+// So if the declaration at start is refused, the text has one that should be.
+proof fn next_declaration_follows(
+  start: [u8],
+  done: [grammar.Declared],
+  expected: [grammar.Declared]?,
+) {
+  require add_up_to(expected, done, declarations_from(start))
+  claim if grammar.declaration(start) is some((declared, rest)) {
+    add_up_to(expected, done + [declared], grammar.declarations(rest))
+  }
+
+  claim if expected is some(all) {
+    grammar.declaration(start) is some((declared, _))
+      and done.size < all.size
+      and all[done.size] == declared
+      and all[..done.size] == done
+  }
+}
+
+// If the letter names a field, its layout fits its bits, and its list suits that layout.
+spec fn is_well_declared(name: Char, symbols: [Char], all: [grammar.Declared]) -> Bool {
+  every each in all {
+    if each.name == name and grammar.names_a_field(name) {
+      grammar.fits(each, symbols)
+        and grammar.suits(each.ranges, grammar.declared_for(name, all), symbols)
+    }
+  }
+}
+
+spec fn is_field_of(field: Field, symbols: [Char], all: [grammar.Declared]) -> Bool {
+  symbols.size <= 64
+    and is_field_name(field.name)
+    and field.mask == mask_of(symbols, field.name)
+    and grammar.is_as_declared(field, symbols, all)
+}
+
+// There's one field for each letter in done, which is the part of symbols that's been gone through.
+spec fn are_fields_of(
+  fields: [Field],
+  done: [Char],
+  symbols: [Char],
+  all: [grammar.Declared],
+) -> Bool {
+  fields.map(each => each.name) == grammar.field_names(done)
+    and (every each in fields { is_field_of(each, symbols, all) })
+    and every i, a in fields {
+      every j, b in fields { i == j or a.name != b.name }
+    }
+}
+
+// The Maps give a field the same layout and list as the grammar does.
+proof fn lookups_agree(declarations: Declarations, name: Char, symbols: [Char]) {
+  require grammar.names_a_field(name), symbols.has(name)
+
+  spec all = declarations.meant
+  spec layout = grammar.declared_for(name, all)
+  spec ranges = grammar.list_for(name, all)
+  claim layout == (declarations.layouts.get(name) else Layout {}).meaning(name)
+  claim match declarations.lists.get(name) {
+    some(list) => ranges == ranges_of(list.items) and ranges.size > 0
+    none => ranges == []
+  }
+
+  claim is_well_declared(name, symbols, all)
+    == (grammar.fits(layout, symbols) and grammar.suits(ranges, layout, symbols))
+}
+
+// Each bit has just one symbol, so the masks are apart, as Pattern.new requires.
+proof fn masks_are_apart(symbols: [Char]) {
+  require 1 <= symbols.size <= 64
+  claim every a: Char {
+    every b: Char {
+      mask_of(symbols, a) & bits_above(symbols.size) == 0
+        and (a == b or mask_of(symbols, a) & mask_of(symbols, b) == 0)
+    }
   }
 }
 
