@@ -85,12 +85,12 @@ pub spec fn value_in(word: u64, layout: Declared, symbols: [Char]) -> Int {
 
 // A field is unsigned, unless it's declared otherwise.
 pub spec fn declared_for(name: Char, all: [Declared]) -> Declared {
-  all.first_where(declared => declared.subject() == (name, false)) else Declared { name }
+  all.first_where(declared => declared.subject() == (name, :layout)) else Declared { name }
 }
 
 // A field rules nothing out, unless it has a list.
 pub spec fn list_for(name: Char, all: [Declared]) -> [ValueRange] {
-  (all.first_where(declared => declared.subject() == (name, true)) else Declared { name }).ranges
+  (all.first_where(declared => declared.subject() == (name, :list)) else Declared { name }).ranges
 }
 
 // A field is read from left to right, unless it has brackets.
@@ -164,8 +164,12 @@ pub spec data Declared {
   ranges: List<ValueRange> = [],
 }
 
-// The field that it's about, and whether it's a list.
-pub spec fn Declared.subject(self) -> (Char, Bool) { (@name, not @ranges.is_empty()) }
+pub spec type Kind = layout | list
+
+// The field that it's about, and its kind. A text can't have two with the same subject.
+pub spec fn Declared.subject(self) -> (Char, Kind) {
+  (@name, if @ranges.is_empty() { :layout } else { :list })
+}
 
 pub spec fn declarations(text: [u8]) -> [Declared]? {
   decreases text.size
