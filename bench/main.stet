@@ -1,6 +1,7 @@
 // Times the package on tables that are shaped like an instruction set with a catch-all row.
 
 import bitpattern { Table, parse }
+import /tests/rows { small_fields, table_of }
 
 const calls = 100_000
 
@@ -18,18 +19,13 @@ fn time<E>(label: Str, work: fn() -> Int fails E) fails E {
   Console.print("  {label}: {Clock.monotonic() - start} ({answer})")
 }
 
-// Thirteen decimal digits, which each have a list.
-fn decimal_digits() -> Text {
-  names = "abcdefghijklm".char_list()
-  names.map(name => "{name}".repeat(4)).join(" ") + names.map(name => "; {name} != 10:15").join("")
-}
-
 // Two rows cross, and it takes a special case for each opcode to resolve that.
 fn time_lists() {
   Console.print("1026 rows with 13 lists each")
   starts = List.filled_by(1024, opcode => "11" + opcode.to_radix(2, 10))
     + ["1x".pad_end(12, 'x'), "x1".pad_end(12, 'x')]
-  decoder = Table.new(starts.map(start => parse(start + decimal_digits())))
+  digits = small_fields([4; 13], List.filled(13, "10:15"))
+  decoder = table_of(starts.map(start => start + digits))
   words = List.filled_by(calls, call => u64(0xC00 + call % 1024) << 52 | u64(call))
   time("find overlaps", () => decoder.overlaps().size)
   time("{calls} lookups", () => words.count(word => decoder.lookup(word) is not none))

@@ -1,6 +1,5 @@
 import ./notation { parse }
-
-fn table_of(texts: [Str]) -> Table { Table.new(texts.map(text => parse(text))) }
+import /tests/rows { small_fields, table_of }
 
 test "special cases are ranked above general ones, and ties keep their order" {
   expect table_of(["xxxx", "1aaa", "1010", "0xxx", "10xx"]).ranking == [2, 4, 1, 3, 0]
@@ -130,7 +129,7 @@ test "a special case only resolves an overlap on the words that it really matche
 }
 
 test "a special case that nearly repeats the two rows' lists leaves a word" {
-  general = ["1xaaa; a != 1, 7", "x1bbb; b != 2, 4"]
+  general: List<Text> = ["1xaaa; a != 1, 7", "x1bbb; b != 2, 4"]
   expect table_of(general + ["11ccc; c != 1:2, 4, 7"]).overlaps() == []
   expect table_of(general + ["11ccc; c != 1:4"]).overlaps()
     == [Overlap { first: 0, second: 1, word: 0b11_011 }]
@@ -141,7 +140,7 @@ test "a special case that nearly repeats the two rows' lists leaves a word" {
 }
 
 test "special cases with no lists resolve a row with a list that's there twice" {
-  rows = ["1aa; a != 3", "1aa; a != 3", "10x", "110"]
+  rows: List<Text> = ["1aa; a != 3", "1aa; a != 3", "10x", "110"]
   resolved = table_of(rows)
   expect resolved.overlaps() == []
   expect resolved.lookup(0b101) == 2 and resolved.lookup(0b110) == 3
@@ -150,14 +149,14 @@ test "special cases with no lists resolve a row with a list that's there twice" 
 }
 
 test "two rows may share out a special case's range, around the values that aren't stored" {
-  general = ["1xaaa; a = [3:1]; a != 2, 6", "x1bbb; b = [3:1]; b != 4"]
+  general: List<Text> = ["1xaaa; a = [3:1]; a != 2, 6", "x1bbb; b = [3:1]; b != 4"]
   expect table_of(general + ["11ccc; c = [3:1]; c != 2:6"]).overlaps() == []
   expect table_of(general + ["11ccc; c = [3:1]; c != 2:8"]).overlaps()
     == [Overlap { first: 0, second: 1, word: 0x1C }]
 }
 
 test "a signed field and an unsigned one may rule out the same word by different numbers" {
-  others = ["x1xxx", "11ccc; c != 7"]
+  others: List<Text> = ["x1xxx", "11ccc; c != 7"]
   expect table_of(["1xaaa; a = signed; a != -1"] + others).overlaps() == []
   expect table_of(["1xaaa; a = signed; a != 3"] + others).overlaps()
     == [Overlap { first: 0, second: 1, word: 0x1F }]
@@ -170,18 +169,12 @@ test "ranges of 64 bits are kept apart, or meet at one word" {
     == [Overlap { first: 0, second: 1, word: u64.max_value() }]
 }
 
-// Fifteen decimal digits, of which the last has that list.
-fn decimal_digits(last_list: Str) -> Text {
-  names = "abcdefghijklmno".char_list()
-  bits = names.map(name => "{name}".repeat(4)).join(" ")
-  bits + names.map(name => "; {name} != {if name == 'o' { last_list } else { "10:15" }}").join("")
-}
-
 test "lists in fifteen fields resolve an overlap, or leave a word" {
-  digits = decimal_digits("10:15")
+  digits = small_fields([4; 15], List.filled(15, "10:15"))
   expect table_of(["1x{digits}", "x1{digits}", "11{digits}"]).overlaps() == []
 
-  found = table_of(["1x{digits}", "x1{digits}", "11{decimal_digits("9:15")}"]).overlaps()
+  without_last_nine = small_fields([4; 15], List.filled(14, "10:15") + ["9:15"])
+  found = table_of(["1x{digits}", "x1{digits}", "11{without_last_nine}"]).overlaps()
   expect found.map(overlap => (overlap.first, overlap.second)) == [(0, 1)]
   shown = found[0].word.hex(16)
   expect shown.starts_with("3")

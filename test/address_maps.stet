@@ -1,26 +1,12 @@
 // Times `overlaps` on address maps at their real size. However the pages and the rows are laid out,
 // a special case for each page should cost about as much as any other row.
 
-import bitpattern { Overlap, Table, parse }
+import bitpattern { Overlap }
 import random
-
-// The first and the last address of a range.
-type Stretch = (Int, Int)
-
-// A 32-bit address that's allowed just the stretches, which go from the lowest up.
-fn address(stretches: [Stretch]) -> Text {
-  var gaps = List<Text>(), next = 0
-  for (first, last) in stretches {
-    if first > next { gaps.push("{next}:{first - 1}") }
-    next = last + 1
-  }
-
-  gaps.push("{next}:4294967295")
-  "{"a".repeat(32)}; a != {gaps.join(", ")}"
-}
+import /tests/rows { address, table_of }
 
 fn time_overlaps(texts: [Text], expected: [Overlap]) -> Duration {
-  map = Table.new(texts.map(text => parse(text)))
+  map = table_of(texts)
   start = Clock.monotonic()
   if map.overlaps() != expected {
     panic("the overlaps are wrong, in a map that has {texts[0]}")

@@ -3,8 +3,7 @@
 import bitpattern { FieldValues, Value }
 import random
 import unicode
-
-pub const letters = "abcdefghijklmnopqrstuvwyzABCDEFGHIJKLMNOPQRSTUVWXYZ"
+import ./rows { letters }
 
 // For each of a field's letters, from left to right, order has the bit of the value that it holds.
 pub data Layout { is_signed: Bool, order: List<Int> }

@@ -3,7 +3,8 @@
 import bitpattern { ParseError, Pattern, Value, parse }
 import random
 import unicode { trim }
-import ./model { Ends, Layout, Model, left_to_right, letters, random_model, spaces }
+import ./model { Ends, Layout, Model, left_to_right, random_model, spaces }
+import ./rows { letters }
 
 // Returns none if the text isn't a pattern.
 fn read_model(text: Str) -> Model? {

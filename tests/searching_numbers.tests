@@ -1,18 +1,9 @@
 // Looks for the overlap of a row of digits with a row that reads the same bits as numbers. A search
 // that tries each digit's values before it looks at the numbers runs out of steps on them.
 
-import bitpattern { Overlap, Table, parse }
+import bitpattern { Overlap, parse }
 import random
-import ./model { letters }
-
-fn overlaps_of(texts: [Text]) -> List<Overlap> {
-  Table.new(texts.map(text => parse(text))).overlaps()
-}
-
-fn hex_digits(list: Str) -> Text {
-  names = letters[..16].char_list()
-  names.map(name => "{name}".repeat(4)).join(" ") + names.map(name => "; {name} != {list}").join("")
-}
+import ./rows { small_fields, table_of }
 
 fn number(order: Str, list: Str) -> Text { "{"n".repeat(64)}; n = [{order}]; n != {list}" }
 
@@ -23,31 +14,29 @@ fn in_each_order(a: Text, b: Text) -> List<Text> {
 const little_endian = "7:0|15:8|23:16|31:24|39:32|47:40|55:48|63:56"
 
 test "digits rule out each value of a little-endian number's range, or leave one" {
-  digits = hex_digits("1, 7, 9")
+  digits = small_fields([4; 16], List.filled(16, "1, 7, 9"))
   apart = number(little_endian, "0:9999999999989, 10000000000000:18446744073709551615")
-  expect overlaps_of(in_each_order(digits, apart)) == []
+  expect table_of(in_each_order(digits, apart)).overlaps() == []
 
   meeting = number(little_endian, "0:9999999999989, 0xA0000000001:0xFFFFFFFFFFFFFFFF")
-  expect overlaps_of(in_each_order(digits, meeting))
+  expect table_of(in_each_order(digits, meeting)).overlaps()
     == [Overlap { first: 0, second: 1, word: 0xA0000 }]
 }
 
 test "digits that can't be all ones rule out the top of a number's range, in either bit order" {
   top = number(each(little_endian, "0:63"), "0:0xFFFFFFFFFFEF, 0x1000000000000:0xFFFFFFFFFFFFFFFF")
-  expect overlaps_of(in_each_order(hex_digits("15"), top)) == []
+  digits = small_fields([4; 16], List.filled(16, "15"))
+  expect table_of(in_each_order(digits, top)).overlaps() == []
 }
 
 // Digits of one size that fill 60 bits, and each rule out a few values. None rules out 0.
 fn random_digits(edit rng: random.Rng) -> Text {
   size = 3 + rng.below(4)
-  names = letters[..60 / size].char_list()
-  var text = names.map(name => "{name}".repeat(size)).join("")
-  for name in names {
-    values = List.filled_by(1 + rng.below(3), _ => "{1 + rng.below((1 << size) - 1)}")
-    text.add("; {name} != {values.join(", ")}")
-  }
+  lists = List.filled_by(60 / size, _ => {
+    List.filled_by(1 + rng.below(3), _ => "{1 + rng.below((1 << size) - 1)}").join(", ")
+  })
 
-  text
+  small_fields(List.filled(lists.size, size), lists)
 }
 
 fn random_order(edit rng: random.Rng) -> Text {
@@ -80,6 +69,7 @@ test "digits and a number overlap where trying each word says, with or without s
   contested = List
     .filled_by(high - low + 1, at => both.pack(Map.of_pairs([('n', i128(low + at))])))
     .filter(word => of_digits.matches(word) and not resolving.any(each => each.matches(word)))
-  found = overlaps_of(in_each_order(digits, ranged) + special).filter(each => each.first == 0)
+  decoder = table_of(in_each_order(digits, ranged) + special)
+  found = decoder.overlaps().filter(each => each.first == 0)
   expect found.size == min(contested.size, 1) and found.all(each => contested.has(each.word))
 }

@@ -1,8 +1,8 @@
 // Looks for overlaps in tables that are built from a known answer, and whose words are far too many
 // to try. A search that grows with the number of flags runs out of time on them.
 
-import bitpattern { Table, parse }
 import random
+import ./rows { table_of }
 
 // A row that has word's digits at those places, and ignores the rest.
 fn row_fixing(places: [Int], word: u64) -> Text {
@@ -53,7 +53,7 @@ test "flags don't hold up the search, whether the kinds resolve an overlap or le
   for is_resolved in [false, true] {
     if is_resolved { texts.push(row_fixing(kind, spared)) }
     rng.shuffle(edit texts)
-    decoder = Table.new((List.filled(2, "x".repeat(64)) + texts).map(text => parse(text)))
+    decoder = table_of(List.filled(2, "x".repeat(64)) + texts)
     general = decoder.overlaps().filter(overlap => overlap.first < 2)
     expect general.size == if is_resolved { 0 } else { 1 }
     expect general.all(overlap => decoder.matching(overlap.word) == [0, 1])
