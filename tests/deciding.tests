@@ -28,33 +28,33 @@ fn wins(special: Row, general: Row) -> Bool {
   special.digits.count("x") < general.digits.count("x")
 }
 
-// The rows with no x, then those with one, and so on.
-fn ranking(texts: [Row]) -> List<Size> {
-  var rows = List<Size>()
+// The numbers of the rows with no x, then those with one, and so on.
+fn ranking(rows: [Row]) -> List<Size> {
+  var numbers = List<Size>()
   for ignored in 0..=64 {
-    for row, given in texts {
-      if given.digits.count("x") == ignored { rows.push(row) }
+    for number, row in rows {
+      if row.digits.count("x") == ignored { numbers.push(number) }
     }
   }
 
-  rows
+  numbers
 }
 
-fn matching_rows(texts: [Row], word: u64) -> List<Size> {
-  ranking(texts).filter(row => matches(texts[row], word))
+fn matching_rows(rows: [Row], word: u64) -> List<Size> {
+  ranking(rows).filter(number => matches(rows[number], word))
 }
 
-fn is_unresolved(texts: [Row], overlap: Overlap) -> Bool {
-  (a, b) = (texts[overlap.first], texts[overlap.second])
+fn is_unresolved(rows: [Row], overlap: Overlap) -> Bool {
+  (a, b) = (rows[overlap.first], rows[overlap.second])
   matches(a, overlap.word)
     and matches(b, overlap.word)
     and not wins(a, b)
     and not wins(b, a)
-    and not texts.any(row => matches(row, overlap.word) and wins(row, a) and wins(row, b))
+    and not rows.any(row => matches(row, overlap.word) and wins(row, a) and wins(row, b))
 }
 
 // Most rows are made by changing an earlier one, so that they often nest and cross.
-fn random_texts(edit rng: random.Rng, count: Int, size: Int) -> List<Row> {
+fn random_rows(edit rng: random.Rng, count: Int, size: Int) -> List<Row> {
   var texts = List<Text>()
   for _ in 0..count {
     var symbols = List.filled(size, u8('x'))
@@ -76,75 +76,73 @@ fn with_lists(edit rng: random.Rng, row: Row) -> Row {
   }
 
   plain = random_model_of(edit rng, symbols)
-  spared = plain.random_word(edit rng)
-  drawn = plain.with_lists(edit rng, spared)
+  (drawn, _) = plain.with_lists(edit rng)
   words = List.filled_by(1 << symbols.size, word => u64(word))
   ruled_out = words.filter(word => drawn.has_digits(word) and drawn.unpack(word) is none)
   Row { ..row, text: drawn.text, ruled_out }
 }
 
-fn check_lookup(texts: [Row], actual: Table, word: u64) {
-  rows = matching_rows(texts, word)
-  expect actual.matching(word) == rows
+fn check_lookup(rows: [Row], actual: Table, word: u64) {
+  matching = matching_rows(rows, word)
+  expect actual.matching(word) == matching
 
-  winner =
-    rows.first_where(row => rows.all(other => other == row or wins(texts[row], texts[other])))
+  winner = matching.first_where(a => matching.all(b => b == a or wins(rows[a], rows[b])))
   found = actual.lookup(word) catch tie {
     expect winner is none and tie.word == word and tie.first < tie.second
-    unbeaten = rows.filter(row => not rows.any(other => wins(texts[other], texts[row])))
+    unbeaten = matching.filter(a => not matching.any(b => wins(rows[b], rows[a])))
     expect unbeaten.first_items(2).sorted() == [tie.first, tie.second]
     return
   }
 
-  expect found == winner and (found is none) == rows.is_empty()
+  expect found == winner and (found is none) == matching.is_empty()
 }
 
 test "each word has the model's winner" (seed: u64) {
   var rng = random.new(seed)
   count = rng.below(12)
-  texts = random_texts(edit rng, count, width)
-  actual = table_of(texts)
-  for word in 0..=1 << width { check_lookup(texts, actual, u64(word)) }
+  rows = random_rows(edit rng, count, width)
+  actual = table_of(rows)
+  for word in 0..=1 << width { check_lookup(rows, actual, u64(word)) }
 }
 
-fn check_overlaps(texts: [Row], size: Int) {
+fn check_overlaps(rows: [Row], size: Int) {
   words = List.filled_by(1 << size, word => u64(word))
   var pairs = List<(Size, Size)>()
-  for first in 0..texts.size {
-    for second in first + 1..texts.size {
-      if words.any(word => is_unresolved(texts, Overlap { first, second, word })) {
+  for first in 0..rows.size {
+    for second in first + 1..rows.size {
+      if words.any(word => is_unresolved(rows, Overlap { first, second, word })) {
         pairs.push((first, second))
       }
     }
   }
 
-  overlaps = table_of(texts).overlaps()
+  overlaps = table_of(rows).overlaps()
   expect overlaps.map(overlap => (overlap.first, overlap.second)) == pairs
-  expect overlaps.all(overlap => is_unresolved(texts, overlap))
+  expect overlaps.all(overlap => is_unresolved(rows, overlap))
 }
 
 test "the overlaps are the model's, and each has a word that shows it" (seed: u64) {
   var rng = random.new(seed)
   count = rng.below(16)
-  check_overlaps(random_texts(edit rng, count, width), width)
+  check_overlaps(random_rows(edit rng, count, width), width)
 }
 
 test "a table with lists has the model's ranking, winners and overlaps" (seed: u64) {
   var rng = random.new(seed)
   count = rng.below(16)
-  texts = random_texts(edit rng, count, width).map(row => with_lists(edit rng, row))
-  actual = table_of(texts)
-  expect actual.ranking == ranking(texts)
-  for word in 0..=1 << width { check_lookup(texts, actual, u64(word)) }
-  check_overlaps(texts, width)
+  rows = random_rows(edit rng, count, width).map(row => with_lists(edit rng, row))
+  actual = table_of(rows)
+  expect actual.ranking == ranking(rows)
+  for word in 0..=1 << width { check_lookup(rows, actual, u64(word)) }
+  check_overlaps(rows, width)
 }
 
 // Random tables seldom have an overlap that takes several lists to resolve.
 test "special cases with the same digits resolve an overlap where the model's do" (seed: u64) {
   var rng = random.new(seed)
   starts = ["1x", "x1"] + List.filled(1 + rng.below(8), "11")
-  texts = starts.map(start => with_lists(edit rng, Row { text: "", digits: "{start}xxxxx" }))
-  check_overlaps(texts, 7)
+  rows = starts.map(start => with_lists(edit rng, Row { text: "", digits: "{start}xxxxx" }))
+  check_overlaps(rows, 7)
 }
 
 // The table's index works on 64 rows and 8 bits at a time.
@@ -152,16 +150,16 @@ test "long tables of wide patterns have the model's winners too" {
   count = each(63, 64, 65, 130)
   size = each(9, 32, 64)
   var rng = random.new(u64(count * size))
-  texts = random_texts(edit rng, count, size)
-  actual = table_of(texts)
-  for pattern in actual.patterns { check_lookup(texts, actual, pattern.bits) }
+  rows = random_rows(edit rng, count, size)
+  actual = table_of(rows)
+  for pattern in actual.patterns { check_lookup(rows, actual, pattern.bits) }
 }
 
 // A sort may treat short and long lists differently, so this goes well past where it would switch.
 test "a table of any length has the model's ranking" (seed: u64) {
   var rng = random.new(seed)
   for count in [rng.below(20), 20 + rng.below(50), 300] {
-    texts = random_texts(edit rng, count, [width, 64][rng.below(2)])
-    expect table_of(texts).ranking == ranking(texts)
+    rows = random_rows(edit rng, count, [width, 64][rng.below(2)])
+    expect table_of(rows).ranking == ranking(rows)
   }
 }

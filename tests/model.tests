@@ -47,8 +47,16 @@ pub fn random_model_of(edit rng: random.Rng, symbols: [Char]) -> Model {
   Model { symbols, layouts, text: bits + declarations.join("") }
 }
 
-// Gives most of the fields a list, anywhere among the declarations. None of them rules out spared.
-pub fn Model.with_lists(self, edit rng: random.Rng, spared: u64) -> Model {
+// A model with lists, and a word that they spare.
+pub fn random_listed_model(edit rng: random.Rng, width: Int) -> (Model, u64) {
+  plain = random_model(edit rng, width)
+  plain.with_lists(edit rng)
+}
+
+// Gives most of the fields a list, anywhere among the declarations. It also returns a word that
+// none of them rules out.
+pub fn Model.with_lists(self, edit rng: random.Rng) -> (Model, u64) {
+  spared = @random_word(edit rng)
   var parts: List<Text> = @text.split(';').map(part => "{part}"), lists = Map<Char, List<Ends>>()
   last = if unicode.trim(parts[parts.size - 1]).is_empty() { parts.size - 1 } else { parts.size }
   for name, _ in @layouts {
@@ -67,7 +75,7 @@ pub fn Model.with_lists(self, edit rng: random.Rng, spared: u64) -> Model {
     lists[name] = ranges
   }
 
-  Model { ..self, text: parts.join(";"), lists }
+  (Model { ..self, text: parts.join(";"), lists }, spared)
 }
 
 fn spelled(edit rng: random.Rng, value: Value) -> Text {

@@ -2,7 +2,7 @@
 
 import bitpattern { DoesNotFit, FieldValues, NameError, RuledOut, Value, parse }
 import random
-import ./model { Model, random_model }
+import ./model { Model, random_listed_model, random_model }
 
 test "a word of any width unpacks to the model's values, which pack back to it" (seed: u64) {
   var rng = random.new(seed)
@@ -42,12 +42,10 @@ test "a short pattern agrees on every word, and accepts just the values that som
 test "a word of any width is unpacked and packed unless the model's lists rule it out" (seed: u64) {
   var rng = random.new(seed)
   for width in [1 + rng.below(64), 64] {
-    plain = random_model(edit rng, width)
-    spared = plain.random_word(edit rng)
-    drawn = plain.with_lists(edit rng, spared)
+    (drawn, spared) = random_listed_model(edit rng, width)
     pattern = parse(drawn.text)
-    for word in [spared, plain.random_word(edit rng)] {
-      values = try plain.unpack(word)
+    for word in [spared, drawn.random_word(edit rng)] {
+      values = try Model { ..drawn, lists: Map() }.unpack(word)
       expect pattern.unpack(word) == drawn.unpack(word)
       expect pattern.fields.all(field => field.get(word) == values[field.name])
       if values.keys().first_where(name => drawn.rules_out(name, values[name])) is some(leftmost) {
@@ -63,9 +61,7 @@ test "a short field with a list has the model's limits, and refuses each value f
   seed: u64,
 ) {
   var rng = random.new(seed)
-  plain = random_model(edit rng, 6)
-  spared = plain.random_word(edit rng)
-  drawn = plain.with_lists(edit rng, spared)
+  (drawn, spared) = random_listed_model(edit rng, 6)
   pattern = parse(drawn.text)
   for word in 0..64 { expect pattern.unpack(u64(word)) == drawn.unpack(u64(word)) }
 
@@ -126,9 +122,7 @@ test "pack_partial gives the model's word or names its fault, whatever letters i
   seed: u64,
 ) {
   var rng = random.new(seed)
-  plain = random_model(edit rng, 6)
-  spared = plain.random_word(edit rng)
-  drawn = plain.with_lists(edit rng, spared)
+  (drawn, _) = random_listed_model(edit rng, 6)
   pattern = parse(drawn.text)
   for _ in 0..8 {
     var pairs = List<(Char, Value)>()

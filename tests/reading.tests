@@ -3,7 +3,7 @@
 import bitpattern { ParseError, Pattern, Value, parse }
 import random
 import unicode { trim }
-import ./model { Ends, Layout, Model, left_to_right, random_model, spaces }
+import ./model { Ends, Layout, Model, left_to_right, random_listed_model, random_model, spaces }
 import ./rows { letters }
 
 // Returns none if the text isn't a pattern.
@@ -152,16 +152,10 @@ test "a pattern is read as it was meant, however it's spelled" (seed: u64) {
   check_reading(drawn.text)
 }
 
-fn random_listed_model(edit rng: random.Rng, width: Int) -> Model {
-  plain = random_model(edit rng, width)
-  spared = plain.random_word(edit rng)
-  plain.with_lists(edit rng, spared)
-}
-
 test "a list is read as it was meant, however it's spelled and wherever it stands" (seed: u64) {
   var rng = random.new(seed)
   width = 1 + rng.below(64)
-  drawn = random_listed_model(edit rng, width)
+  (drawn, _) = random_listed_model(edit rng, width)
   expect read_model(drawn.text) == drawn
   check_reading(drawn.text)
 }
@@ -216,7 +210,7 @@ test "a damaged pattern is refused, unless it's another pattern" (seed: u64) {
 test "a damaged list is refused, unless it's another pattern" (seed: u64) {
   var rng = random.new(seed)
   width = [1, 2, 4, 8, 64][rng.below(5)]
-  text = random_listed_model(edit rng, width).text
+  text = random_listed_model(edit rng, width).0.text
   for _ in 0..30 { check_reading(damaged(edit rng, text)) }
 }
 
@@ -302,7 +296,7 @@ test "putting one kind of white space for another changes nothing, in a good tex
 ) {
   var rng = random.new(seed)
   width = [1, 2, 4, 8, 64][rng.below(5)]
-  good = random_listed_model(edit rng, width).text
+  good = random_listed_model(edit rng, width).0.text
   choices = spaces.char_list()
   for text in [good] + List.filled_by(10, _ => damaged(edit rng, good)) {
     var respaced = ""
