@@ -1,5 +1,5 @@
 #!/bin/sh
-# Adds the package to an empty project, as a user would, and runs README.md's example there.
+# Adds the package to an empty project, as a user would, and runs README.md's examples there.
 set -eu
 
 package=$PWD
@@ -13,8 +13,13 @@ stet new . tool empty
 stet add "$package" local/bitpattern > added.txt 2>&1 || { cat added.txt; exit 1; }
 if grep -iE 'panic|terminate|not proved' added.txt; then exit 1; fi
 
-sed -n '/^```stet$/,/^```$/p' "$package/README.md" | grep -v '^```' > src/main.stet
-sed -n 's|.*  // ||p' src/main.stet > expected.txt
-test -s expected.txt
-stet run > printed.txt
-diff expected.txt printed.txt
+# Each example is a whole program, whose comments say what it prints.
+awk '/^```stet$/ { file = "example" ++count ".txt"; next } /^```$/ { file = "" } file { print > file }' \
+  "$package/README.md"
+for example in example*.txt; do
+  cp "$example" src/main.stet
+  sed -n 's|.*  // ||p' src/main.stet > expected.txt
+  test -s expected.txt
+  stet run > printed.txt
+  diff expected.txt printed.txt
+done
