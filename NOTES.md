@@ -9,7 +9,7 @@ None.
 3. Writing one field never disturbs another field or a fixed bit.
 4. A pattern wins over another only if it fixes all the same bits and more, and is then always ranked above it. Neither a list nor the order of my table ever picks a winner.
 5. Every unresolved overlap is reported and no other, each with a word that both patterns match, lists included, and that has no winner. So if my table reports none, every word that it matches has one winner.
-6. My pattern has just the digits, fields, order, sign and lists that I wrote, and a text that breaks the notation is refused. Putting one kind of white space for another changes neither.
+6. My pattern has just the digits, fields, order, sign and lists that I wrote, and a text that breaks the notation is refused. Putting one kind of white space for another never changes the pattern, or whether it's accepted.
 7. No text, word, value or table makes a call panic or run forever.
 8. If one special case resolves an overlap by itself, by repeating the two rows' fields and lists, the other special cases don't make that overlap slow to check. It may use other letters, join the two lists of a field, or rule out less.
 
