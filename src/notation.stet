@@ -209,7 +209,6 @@ fn read_declarations(edit input: Scanner, symbols: [Char]) -> Declarations fails
     invariant has_no_comments(input) and are_plausible(declarations.meant, symbols)
     invariant add_up_to(expected, declarations.meant, grammar.declarations(input.rest))
 
-    proof next_declaration_follows(input.rest, declarations.meant, expected)
     declarations.read_next(edit input, Char(letter), symbols)
   }
 
@@ -235,7 +234,6 @@ fn skip_to_declaration(edit input: Scanner) -> u8? {
   if not input.eat_token(";") { return none }
   spec more = input.rest.bytes
   prove grammar.after(";", old input.rest) == more
-  proof semicolon_is_skipped(old input.rest, more)
   letter = input.skip_to_token()
   prove input.rest == more.trim_start()
   letter

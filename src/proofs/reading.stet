@@ -62,17 +62,6 @@ spec fn declarations_from(start: [u8]) -> [grammar.Declared]? {
   [first] + try grammar.declarations(rest)
 }
 
-proof fn semicolon_is_skipped(text: [u8], more: [u8]) {
-  require grammar.after(";", text) == more
-
-  spec start = more.trim_start()
-  claim if start.is_empty() {
-    grammar.declarations(text) == []
-  } else {
-    grammar.declarations(text) == declarations_from(start)
-  }
-}
-
 // What's been read, and then what's left, make up all that the grammar finds.
 spec fn add_up_to(
   all: [grammar.Declared]?,
@@ -80,25 +69,6 @@ spec fn add_up_to(
   left: [grammar.Declared]?,
 ) -> Bool {
   if left is some(others) { all == done + others } else { all is none }
-}
-
-// So if the declaration at start is refused, the text has one that should be.
-proof fn next_declaration_follows(
-  start: [u8],
-  done: [grammar.Declared],
-  expected: [grammar.Declared]?,
-) {
-  require add_up_to(expected, done, declarations_from(start))
-  claim if grammar.declaration(start) is some((declared, rest)) {
-    add_up_to(expected, done + [declared], grammar.declarations(rest))
-  }
-
-  claim if expected is some(all) {
-    grammar.declaration(start) is some((declared, _))
-      and done.size < all.size
-      and all[done.size] == declared
-      and all[..done.size] == done
-  }
 }
 
 // If the letter names a field, its layout fits its bits, and its list suits that layout.
