@@ -25,11 +25,6 @@ internal fn Cover.matches(self, word: u64) -> Bool {
 // Only the digits decide.
 internal fn Cover.wins_over(self, other: Cover) -> Bool { @digits.wins_over(other.digits) }
 
-// The words that match both, or none if their digits differ.
-internal fn Cover.intersection(self, other: Cover) -> Cover? {
-  Cover { digits: try @digits.intersection(other.digits), lists: @lists + other.lists }
-}
-
 // Which lists a search settles first. Each plan takes minutes on some tables where the other is
 // quick.
 // - covers_first takes the covers' lists, and then the region's own as they come. That suits covers

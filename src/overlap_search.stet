@@ -2,7 +2,6 @@
 // and for how long. The one for digits alone is in fixed.stet, and the one with lists in
 // covers.stet.
 
-import hint
 import ./covers { Cover, Plan, is_covered }
 import ./fixed { Fixed }
 
@@ -31,32 +30,60 @@ internal fn SpecialCases.of(general: Fixed, digits: [Fixed], rows: [Cover]) -> S
   SpecialCases { rows: found, steps_to_read }
 }
 
+// Returns the digits of those that win over both a and b, or none if one of them has a list.
+fn SpecialCases.digits_of_winners(self, a: Cover, b: Cover) -> List<Fixed>? {
+  spec winners = @rows.filter(other => other.wins_over(a) and other.wins_over(b))
+  claim if result is some(found) {
+    found == winners.map(each => each.digits) and every each in winners { each.lists.is_empty() }
+  }
+
+  var found = List<Fixed>()
+  for other in @rows {
+    if other.wins_over(a) and other.wins_over(b) {
+      if not other.lists.is_empty() { return none }
+      found.push(other.digits)
+    }
+  }
+
+  found
+}
+
 // Returns a word that a and b both match, unless one of them wins, or each word that they share is
 // matched by one of a's special cases that wins over b too.
 //
 // The attempts below go from the cheapest to the costliest, and the first that has an answer ends
 // the search. Each is exact, so their order only affects the speed, and which word is found.
-//
-// It's inline because most pairs take only nanoseconds, so that a call would show.
-internal inline fn contested_word(a: Cover, b: Cover, special_cases: SpecialCases) -> u64? {
+internal fn contested_word(a: Cover, b: Cover, special_cases: SpecialCases) -> u64? {
   claim if result is some(word) { is_contested(a, b, special_cases.rows, word) }
   claim if result is none {
     every word: u64 { not is_contested(a, b, special_cases.rows, word) }
   }
 
   // 1. The digits may keep the rows apart, or make one of them win.
-  shared = try a.intersection(b)
+  digits = try a.digits.intersection(b.digits)
+  if a.wins_over(b) or b.wins_over(a) { return none }
+
+  // 2. If no list comes into it, the search on digits alone is much quicker.
+  has_lists = not a.lists.is_empty() or not b.lists.is_empty()
+  if not has_lists and special_cases.digits_of_winners(a, b) is some(covers) {
+    prove every word: u64 {
+      is_contested(a, b, special_cases.rows, word)
+        == (digits.matches(word) and not fixed.is_covered(word, covers))
+    }
+
+    return fixed.uncovered_word(digits, covers)
+  }
+
+  shared = Cover { digits, lists: a.lists + b.lists }
   prove every word: u64 {
     shared.matches(word) == (a.matches(word) and b.matches(word))
   }
 
-  if a.wins_over(b) or b.wins_over(a) { return none }
-
-  // 2. Their own lists may keep them apart, as they do for nearly every pair in an address map.
+  // 3. The two rows' own lists may keep them apart, as for nearly every pair in an address map.
   // That saves going through the special cases, so it gets only as many steps as that would take.
   // Two rows alone can be a puzzle, which a special case may save us from solving.
   var candidate: u64? = none
-  if not shared.lists.is_empty() and not special_cases.rows.is_empty() {
+  if has_lists and not special_cases.rows.is_empty() {
     match shared.search_lists([], :widest_first, special_cases.steps_to_read) {
       :covered(_) => return none
       :uncovered(word) => candidate = word
@@ -64,14 +91,9 @@ internal inline fn contested_word(a: Cover, b: Cover, special_cases: SpecialCase
     }
   }
 
-  // 3. If that found a word that they share, it will do, unless a special case takes it.
+  // 4. If that found a word that they share, it will do, unless a special case takes it.
   winners = special_cases.rows.filter(other => other.wins_over(a) and other.wins_over(b))
   if candidate is some(word) and not winners.any(each => each.matches(word)) { return word }
-
-  // 4. If no row has a list, the search on digits alone is much quicker.
-  if shared.lists.is_empty() and winners.all(each => each.lists.is_empty()) {
-    return fixed.uncovered_word(shared.digits, winners.map(each => each.digits))
-  }
 
   // 5. A special case that repeats the two rows resolves them by itself. The search would see that
   // too, but only after working through all the other special cases' lists.
@@ -79,8 +101,7 @@ internal inline fn contested_word(a: Cover, b: Cover, special_cases: SpecialCase
 
   // 6. That leaves the search with lists. Its plans differ only in how they take the two rows' own
   // lists. If there are any, nothing tells which plan is the quick one, so they take turns.
-  if shared.lists.is_empty() { return search_to_the_end(shared, winners) }
-  search_in_turns(shared, winners)
+  if has_lists { search_in_turns(shared, winners) } else { search_to_the_end(shared, winners) }
 }
 
 // The first turn has enough steps to split on each of a word's bits, for each of the region's
@@ -99,8 +120,6 @@ const turn_count = 15
 fn search_in_turns(region: Cover, covers: [Cover]) -> u64? {
   claim is_right_answer(result, region, covers)
 
-  // Few pairs get this far, and inlining this would slow down those that don't.
-  hint.no_inline()
   steps_per_split = covers.size + 1
   var steps = region.range_count().saturating_mul(splits_per_range).saturating_mul(steps_per_split)
   for _ in 0..turn_count {
